@@ -1,0 +1,22 @@
+# Notes
+
+## Open questions
+- **What are flushes saved against?** SPEC.md names no baseline. Here it's an eager layer that lets
+  one alias of a frame use the cache at a time. It flushes that alias when another alias or a device
+  touches the frame, and when the alias is unmapped.
+- **Does "a few bits per page" cover the list of a frame's aliases?** It's read here as the cache
+  state alone: two bits for each color, in two bytes a frame. Withdrawing access without searching
+  the page table also takes a reverse map. README.md gives all the sizes.
+- **Can a device transfer overlap the processor's work?** Here it can't. The machine has one
+  processor, and a transfer is over when its call returns.
+
+## Rules that must always hold
+1. A read through any alias, or by a device, sees the latest write.
+2. Aliases that land on the same cache positions never cause a flush between them.
+3. A reused frame is never overwritten by its previous owner's dirty lines, and neither owner can
+   see the other's bytes.
+4. Lines are cleaned only when a fault or a device transfer requires it.
+5. An access that its mapping permits always succeeds. Any other is refused, and changes nothing.
+6. The count of flushes saved is exact, and never negative.
+
+## Other rules
