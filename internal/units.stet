@@ -1,0 +1,19 @@
+// The sizes and kinds of address that the machine and the mapping layer share.
+
+pub const page_size = 4096
+pub const max_colors = 8
+
+// The number of a virtual page.
+pub type Page = distinct u32
+
+// The number of a physical page.
+pub type Frame = distinct u32
+
+// A page-sized part of the cache. Pages of the same color land on the same cache positions.
+pub type Color = Int where 0 <= it < max_colors
+
+// The size of the cache in pages. The low bits of a page's number are its color.
+pub type ColorCount = Int where 1 <= it <= max_colors and it.is_power_of_two()
+
+// Whether `size` bytes that start at `offset` are all inside one page.
+pub fn fits_in_page(offset: Int, size: Size) -> Bool { 0 <= offset <= page_size - size }
