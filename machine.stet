@@ -9,15 +9,11 @@ pub module
 import ./internal/memory
 import ./internal/units
 
-pub type Color = units.Color
-
 pub type Page = units.Page
-
-pub type Memory = memory.Memory
-
 pub type Frame = units.Frame
-
+pub type Color = units.Color
 pub type ColorCount = units.ColorCount
+pub type Memory = memory.Memory
 
 pub data Geometry { pages: u32, frames: u32, colors: ColorCount }
 
