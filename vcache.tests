@@ -1,0 +1,114 @@
+const frame = Frame(1)
+
+// Three aliases of `frame`. The first two have the same color.
+const first = Page(0)
+const aligned = Page(4)
+const unaligned = Page(1)
+
+const unused = Page(2)
+
+fn aliased_mapper() -> Mapper {
+  var mapper = Mapper.new(Geometry { pages: 16, frames: 2, colors: 4 })
+  for page in [first, aligned, unaligned] { mapper.map(page, frame, :read_write) }
+  mapper
+}
+
+fn Mapper.peek(edit self, page: Page, offset: Int = 0) -> u8 {
+  var out = [u8(0)]
+  @read(page, offset, edit out)
+  out[0]
+}
+
+fn Mapper.flushes_and_purges(self) -> (Int, Int) {
+  (@machine.memory.flushes, @machine.memory.purges)
+}
+
+test "unaligned aliases see each other's writes, and each is cleaned only when it has to be" {
+  var mapper = aliased_mapper()
+  mapper.write(first, 0, [1])
+  expect mapper.peek(unaligned) == 1
+  expect mapper.flushes_and_purges() == (1, 0)
+
+  mapper.write(first, 0, [2])
+  expect mapper.status(frame, 1) == :stale and mapper.flushes_and_purges() == (1, 0)
+  expect mapper.peek(unaligned) == 2
+  expect mapper.flushes_and_purges() == (2, 1)
+}
+
+test "a write closes the aliases that conflict with it, and no others" {
+  var mapper = aliased_mapper()
+  for page in [unaligned, aligned] { expect mapper.peek(page) == 0 }
+  mapper.write(first, 0, [1])
+  expect mapper.machine.entry(unaligned).access == :closed
+  expect mapper.machine.entry(aligned).access == :readable
+}
+
+test "aligned aliases take turns with no flush" {
+  var mapper = aliased_mapper()
+  for turn in 0..10 {
+    mapper.write(first, 0, [u8(turn)])
+    expect mapper.peek(aligned) == turn
+    mapper.write(aligned, 1, [u8(turn)])
+    expect mapper.peek(first, 1) == turn
+  }
+
+  expect mapper.flushes_and_purges() == (0, 0)
+}
+
+test "dirty lines outlive their mapping, and the next alias of their color gets them free" {
+  var mapper = aliased_mapper()
+  mapper.write(first, 0, [7])
+  for page in [first, aligned, unaligned] { mapper.unmap(page) }
+  expect mapper.peek(first) fails :not_mapped
+  mapper.map(Page(8), frame, :read_only)
+  expect mapper.peek(Page(8)) == 7
+  expect mapper.flushes_and_purges() == (0, 0)
+}
+
+test "a write of a whole page drops another color's dirty lines, but one byte less saves them" {
+  var mapper = aliased_mapper()
+  mapper.write(first, page_size - 1, [7])
+  mapper.write(unaligned, 0, [1; page_size - 1])
+  expect mapper.peek(unaligned, page_size - 1) == 7
+  mapper.write(first, 0, [2; page_size])
+  expect mapper.flushes_and_purges() == (1, 1)
+}
+
+test "a page that's made read-only loses its write access at once" {
+  var mapper = aliased_mapper()
+  mapper.write(first, 0, [1])
+  mapper.protect(first, :read_only)
+  expect mapper.machine.entry(first).access == :readable
+  expect mapper.write(first, 0, [2]) fails :not_writable
+  mapper.protect(first, :read_write)
+  mapper.write(first, 0, [3])
+  expect mapper.peek(unaligned) == 3
+}
+
+test "an access of no bytes cleans nothing" {
+  var mapper = aliased_mapper(), nothing = List<u8>()
+  mapper.write(first, 0, [1])
+  mapper.write(unaligned, page_size, nothing)
+  mapper.read(unaligned, 0, edit nothing)
+  expect mapper.flushes_and_purges() == (0, 0)
+}
+
+test "a bad page, frame or range is refused" {
+  var mapper = aliased_mapper()
+  expect mapper.map(Page(16), frame, :read_only) fails :no_such_page
+  expect mapper.map(unused, Frame(2), :read_only) fails :no_such_frame
+  expect mapper.map(first, Frame(0), :read_only) fails :already_mapped
+  expect mapper.status(Frame(2), 0) fails :no_such_frame
+  for page in [unused, Page(16), Page(0xffff_ffff)] {
+    expect mapper.unmap(page) fails :not_mapped
+    expect mapper.protect(page, :read_write) fails :not_mapped
+    expect mapper.write(page, 0, [1]) fails :not_mapped
+  }
+
+  for offset in [Int.min_value(), -1, page_size, Int.max_value()] {
+    expect mapper.peek(first, offset) fails :outside_page
+    expect mapper.write(first, offset, [1]) fails :outside_page
+  }
+
+  expect mapper.write(first, 0, [1; page_size + 1]) fails :outside_page
+}
