@@ -20,3 +20,5 @@
 6. The count of flushes saved is exact, and never negative.
 
 ## Other rules
+- A read or a write of no bytes is checked like any other, but it doesn't fault or clean anything.
+- A device can use any frame, mapped or not, whatever the permissions of its aliases.

@@ -126,6 +126,26 @@ pub fn Mapper.write(edit self, page: Page, offset: Int, bytes: [u8]) fails Refus
   }
 }
 
+// Has a device fill `out` from a frame, starting at `offset`. The frame needn't be mapped.
+pub fn Mapper.device_read(edit self, frame: Frame, offset: Int, edit out: [u8]) fails Refusal {
+  if not @has_frame(frame) { fail :no_such_frame }
+  if not fits_in_page(offset, out.size) { fail :outside_page }
+  if out.is_empty() { return }
+
+  @prepare(frame, :device, :read)
+  @machine.device_read(frame, offset, edit out)
+}
+
+// Has a device write `bytes` to a frame, starting at `offset`, whatever its aliases' permissions.
+pub fn Mapper.device_write(edit self, frame: Frame, offset: Int, bytes: [u8]) fails Refusal {
+  if not @has_frame(frame) { fail :no_such_frame }
+  if not fits_in_page(offset, bytes.size) { fail :outside_page }
+  if bytes.is_empty() { return }
+
+  @prepare(frame, :device, write_action(bytes.size))
+  @machine.device_write(frame, offset, bytes)
+}
+
 fn Mapper.has_page(self, page: Page) -> Bool { Int(page) < @permissions.size }
 fn Mapper.has_frame(self, frame: Frame) -> Bool { Int(frame) < @states.size }
 

@@ -19,6 +19,12 @@ fn Mapper.peek(edit self, page: Page, offset: Int = 0) -> u8 {
   out[0]
 }
 
+fn Mapper.device_peek(edit self, offset: Int = 0) -> u8 {
+  var out = [u8(0)]
+  @device_read(frame, offset, edit out)
+  out[0]
+}
+
 fn Mapper.flushes_and_purges(self) -> (Int, Int) {
   (@machine.memory.flushes, @machine.memory.purges)
 }
@@ -111,4 +117,51 @@ test "a bad page, frame or range is refused" {
   }
 
   expect mapper.write(first, 0, [1; page_size + 1]) fails :outside_page
+}
+
+test "a device reads the latest write, even one that follows an earlier transfer" {
+  var mapper = aliased_mapper()
+  for byte in [u8(1), 2] {
+    mapper.write(first, 0, [byte])
+    for _ in 0..2 { expect mapper.device_peek() == byte }
+  }
+
+  expect mapper.flushes_and_purges() == (2, 0)
+}
+
+test "a device's writes cost one purge, when a cached alias is next used" {
+  var mapper = aliased_mapper()
+  for page in [first, unaligned] { expect mapper.peek(page) == 0 }
+  for byte in [u8(1), 2] { mapper.device_write(frame, 0, [byte]) }
+  expect mapper.flushes_and_purges() == (0, 0)
+  expect mapper.peek(first) == 2
+  expect mapper.flushes_and_purges() == (0, 1)
+}
+
+test "a device that writes part of a dirty line leaves the rest of it" {
+  var mapper = aliased_mapper()
+  mapper.write(first, 0, [1, 2])
+  mapper.device_write(frame, 1, [9])
+  expect mapper.peek(first, 0) == 1
+  expect mapper.peek(first, 1) == 9
+}
+
+test "a device that fills a frame has its dirty lines dropped" {
+  var mapper = aliased_mapper()
+  mapper.write(first, 0, [1])
+  mapper.device_write(frame, 0, [9; page_size])
+  expect mapper.peek(first) == 9
+  expect mapper.flushes_and_purges() == (0, 1)
+}
+
+test "a transfer that's refused or empty cleans nothing" {
+  var mapper = aliased_mapper(), nothing = List<u8>()
+  mapper.write(first, 0, [1])
+  expect mapper.device_read(Frame(2), 0, edit nothing) fails :no_such_frame
+  expect mapper.device_write(Frame(2), 0, [1]) fails :no_such_frame
+  expect mapper.device_peek(page_size) fails :outside_page
+  expect mapper.device_write(frame, 1, [1; page_size]) fails :outside_page
+  mapper.device_read(frame, 0, edit nothing)
+  mapper.device_write(frame, 0, nothing)
+  expect mapper.flushes_and_purges() == (0, 0)
 }
