@@ -12,6 +12,7 @@ import ./internal/units { fits_in_page }
 import ./machine { Entry }
 
 pub const page_size = units.page_size
+const zeros = [u8(0); page_size]
 
 pub type Page = units.Page
 pub type Frame = units.Frame
@@ -51,6 +52,7 @@ pub type Mapper {
   pub readonly machine: Machine,
   states: List<FrameState>,
   permissions: List<Permission?>,  // A page that isn't mapped has none.
+  aliases: AliasLists,
   // The aliases that have access. A fault looks only at these, however many others there are.
   open: AliasLists,
 }
@@ -61,6 +63,7 @@ pub fn Mapper.new(geometry: Geometry) -> Mapper {
     machine: Machine.new(geometry),
     states: List.filled(geometry.frames, FrameState.new()),
     permissions: List.filled(geometry.pages, none),
+    aliases: AliasLists.new(geometry.pages, geometry.frames),
     open: AliasLists.new(geometry.pages, geometry.frames),
   }
 }
@@ -85,14 +88,39 @@ pub fn Mapper.map(edit self, page: Page, frame: Frame, permission: Permission) f
 
   @machine.set_entry(page, Entry { frame, access: :closed })
   @permissions[Int(page)] = permission
+  @aliases.add(frame, page)
 }
 
 // Removes an alias. Its lines stay in the cache, where the next alias of its color can use them.
 pub fn Mapper.unmap(edit self, page: Page) fails Refusal {
-  if @mapping(page) is none { fail :not_mapped }
+  mapping = @mapping(page) else fail :not_mapped
 
   @close(page)
   @permissions[Int(page)] = none
+  @aliases.remove(mapping.frame, page)
+}
+
+// Removes every alias of a frame, whose bytes stay as they are. A device can then save the frame,
+// or fill it for a new owner.
+pub fn Mapper.unmap_all(edit self, frame: Frame) fails Refusal {
+  if not @has_frame(frame) { fail :no_such_frame }
+
+  while @aliases.first(frame) is some(page) { @unmap(page) }
+}
+
+// Takes a frame from whoever has it, and gives it to a new owner at `page`, writable and full of
+// zeros. The page may be one of the frame's old aliases, but not an alias of another frame.
+pub fn Mapper.reuse(edit self, page: Page, frame: Frame) fails Refusal {
+  if not @has_page(page) { fail :no_such_page }
+  if not @has_frame(frame) { fail :no_such_frame }
+  if @mapping(page) is some(mapping) and mapping.frame != frame { fail :already_mapped }
+
+  @unmap_all(frame)
+  @map(page, frame, :read_write)
+
+  // This has to be one write of the whole page. The old owner's dirty lines are then replaced where
+  // they are, or purged if they have another color, and never written back.
+  @write(page, 0, zeros)
 }
 
 pub fn Mapper.protect(edit self, page: Page, permission: Permission) fails Refusal {

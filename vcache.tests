@@ -165,3 +165,61 @@ test "a transfer that's refused or empty cleans nothing" {
   mapper.device_write(frame, 0, nothing)
   expect mapper.flushes_and_purges() == (0, 0)
 }
+
+// Pushes every line of `frame` out of the cache, by reading another frame at each color.
+fn Mapper.evict_everything(edit self) {
+  var out = zeros
+  for page in [Page(12), Page(13), Page(14), Page(15)] {
+    @map(page, Frame(0), :read_only)
+    @read(page, 0, edit out)
+  }
+}
+
+// Returns what memory holds of `frame`, without cleaning the cache first.
+fn Mapper.raw_memory(self) -> [u8; page_size] {
+  var out = zeros
+  @machine.device_read(frame, 0, edit out)
+  out
+}
+
+test "a reused frame never gets its old owner's dirty lines, at any color" {
+  (new_owner, purges) = each((first, 0), (Page(8), 0), (unaligned, 1), (unused, 1))
+  var mapper = aliased_mapper(), expected = zeros
+
+  // The old owner leaves stale lines at one color, and dirty ones at another.
+  mapper.device_write(frame, 0, [6; page_size])
+  expect mapper.peek(unaligned) == 6
+  mapper.write(first, 0, [7; page_size])
+
+  mapper.reuse(new_owner, frame)
+  expect not mapper.raw_memory().has(7)
+  mapper.write(new_owner, 5, [1])
+  mapper.evict_everything()
+  expected[5] = 1
+  expect mapper.raw_memory() == expected
+  expect mapper.flushes_and_purges() == (0, purges)
+}
+
+test "a frame that a device fills for its new owner survives eviction" {
+  var mapper = aliased_mapper()
+  mapper.write(first, 0, [7; page_size])
+  mapper.unmap_all(frame)
+  expect mapper.flushes_and_purges() == (0, 0)
+  mapper.device_write(frame, 0, [9; page_size])
+  mapper.evict_everything()
+  expect mapper.raw_memory() == [9; page_size]
+}
+
+test "reuse takes away the old owner's aliases, unless it's refused" {
+  var mapper = aliased_mapper()
+  mapper.map(Page(9), Frame(0), :read_only)
+  expect mapper.reuse(Page(9), frame) fails :already_mapped
+  expect mapper.reuse(Page(16), frame) fails :no_such_page
+  expect mapper.reuse(unused, Frame(2)) fails :no_such_frame
+  expect mapper.unmap_all(Frame(2)) fails :no_such_frame
+  for page in [first, aligned, unaligned] { expect mapper.peek(page) == 0 }
+
+  mapper.reuse(unused, frame)
+  for page in [first, aligned, unaligned] { expect mapper.peek(page) fails :not_mapped }
+  expect mapper.mapping(Page(9)) == Mapping { frame: Frame(0), permission: :read_only }
+}
