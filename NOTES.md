@@ -22,3 +22,5 @@
 ## Other rules
 - A read or a write of no bytes is checked like any other, but it doesn't fault or clean anything.
 - A device can use any frame, mapped or not, whatever the permissions of its aliases.
+- A flush that's been put off counts as saved until it's made, so the count of savings can go down.
+- A refused access isn't counted as a fault.

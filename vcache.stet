@@ -8,6 +8,7 @@ pub module
 
 import ./frame_state { Action, Agent, Cleaning, FrameState }
 import ./internal/alias_lists { AliasLists }
+import ./internal/eager_meter { EagerMeter }
 import ./internal/units { fits_in_page }
 import ./machine { Entry }
 
@@ -48,6 +49,18 @@ Refusal is Shown {
   }
 }
 
+// What the layer has done since it was made. A flush or a purge is of one frame at one color.
+pub data Counts {
+  faults: Int,
+  flushes: Int,
+  purges: Int,
+  // What the same calls would have cost a layer that lets one alias use the cache at a time.
+  eager_flushes: Int,
+}
+
+// A purge visits as many lines as a flush, so it isn't counted as a saving.
+pub fn Counts.flushes_saved(self) -> Int { @eager_flushes - @flushes - @purges }
+
 pub type Mapper {
   pub readonly machine: Machine,
   states: List<FrameState>,
@@ -55,6 +68,8 @@ pub type Mapper {
   aliases: AliasLists,
   // The aliases that have access. A fault looks only at these, however many others there are.
   open: AliasLists,
+  eager: EagerMeter,
+  faults: Int = 0,
 }
 
 // Returns the layer on a new machine, whose memory is all zeros and whose pages aren't mapped.
@@ -65,6 +80,7 @@ pub fn Mapper.new(geometry: Geometry) -> Mapper {
     permissions: List.filled(geometry.pages, none),
     aliases: AliasLists.new(geometry.pages, geometry.frames),
     open: AliasLists.new(geometry.pages, geometry.frames),
+    eager: EagerMeter.new(geometry.frames),
   }
 }
 
@@ -78,6 +94,15 @@ pub fn Mapper.mapping(self, page: Page) -> Mapping? {
 pub fn Mapper.status(self, frame: Frame, color: Color) -> Status fails Refusal {
   if not @has_frame(frame) { fail :no_such_frame }
   @states[Int(frame)].status(color)
+}
+
+pub fn Mapper.counts(self) -> Counts {
+  Counts {
+    faults: @faults,
+    flushes: @machine.memory.flushes,
+    purges: @machine.memory.purges,
+    eager_flushes: @eager.flushes,
+  }
 }
 
 // Makes a page an alias of a frame, whose bytes stay as they are.
@@ -98,6 +123,7 @@ pub fn Mapper.unmap(edit self, page: Page) fails Refusal {
   @close(page)
   @permissions[Int(page)] = none
   @aliases.remove(mapping.frame, page)
+  @eager.record_unmap(mapping.frame, page)
 }
 
 // Removes every alias of a frame, whose bytes stay as they are. A device can then save the frame,
@@ -139,6 +165,7 @@ pub fn Mapper.read(edit self, page: Page, offset: Int, edit out: [u8]) fails Ref
   if not fits_in_page(offset, out.size) { fail :outside_page }
   if out.is_empty() { return }
 
+  @eager.record_access(mapping.frame, page)
   while @machine.load(page, offset, edit out) == :fault { @handle_fault(page, mapping, :read) }
 }
 
@@ -149,6 +176,7 @@ pub fn Mapper.write(edit self, page: Page, offset: Int, bytes: [u8]) fails Refus
   if not fits_in_page(offset, bytes.size) { fail :outside_page }
   if bytes.is_empty() { return }
 
+  @eager.record_access(mapping.frame, page)
   while @machine.store(page, offset, bytes) == :fault {
     @handle_fault(page, mapping, write_action(bytes.size))
   }
@@ -160,6 +188,7 @@ pub fn Mapper.device_read(edit self, frame: Frame, offset: Int, edit out: [u8]) 
   if not fits_in_page(offset, out.size) { fail :outside_page }
   if out.is_empty() { return }
 
+  @eager.record_transfer(frame)
   @prepare(frame, :device, :read)
   @machine.device_read(frame, offset, edit out)
 }
@@ -170,6 +199,7 @@ pub fn Mapper.device_write(edit self, frame: Frame, offset: Int, bytes: [u8]) fa
   if not fits_in_page(offset, bytes.size) { fail :outside_page }
   if bytes.is_empty() { return }
 
+  @eager.record_transfer(frame)
   @prepare(frame, :device, write_action(bytes.size))
   @machine.device_write(frame, offset, bytes)
 }
@@ -182,6 +212,7 @@ fn write_action(size: Size) -> Action {
 }
 
 fn Mapper.handle_fault(edit self, page: Page, mapping: Mapping, action: Action) {
+  @faults += 1
   Mapping { frame, permission } = mapping
   color = @machine.color_of(page)
   @prepare(frame, :processor(color), action)

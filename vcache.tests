@@ -25,9 +25,7 @@ fn Mapper.device_peek(edit self, offset: Int = 0) -> u8 {
   out[0]
 }
 
-fn Mapper.flushes_and_purges(self) -> (Int, Int) {
-  (@machine.memory.flushes, @machine.memory.purges)
-}
+fn Mapper.flushes_and_purges(self) -> (Int, Int) { (@counts().flushes, @counts().purges) }
 
 test "unaligned aliases see each other's writes, and each is cleaned only when it has to be" {
   var mapper = aliased_mapper()
@@ -222,4 +220,29 @@ test "reuse takes away the old owner's aliases, unless it's refused" {
   mapper.reuse(unused, frame)
   for page in [first, aligned, unaligned] { expect mapper.peek(page) fails :not_mapped }
   expect mapper.mapping(Page(9)) == Mapping { frame: Frame(0), permission: :read_only }
+}
+
+test "each change of alias, and the last one's unmapping, saves a flush if they're aligned" {
+  var mapper = aliased_mapper()
+  for page in [first, first, aligned, first] { mapper.write(page, 0, [1]) }
+  mapper.unmap_all(frame)
+  expect mapper.counts() == Counts { faults: 2, flushes: 0, purges: 0, eager_flushes: 3 }
+  expect mapper.counts().flushes_saved() == 3
+}
+
+test "a flush that was only put off stops counting as saved once it's made" {
+  var mapper = aliased_mapper()
+  mapper.write(first, 0, [1])
+  mapper.unmap(first)
+  expect mapper.counts().flushes_saved() == 1
+  expect mapper.peek(unaligned) == 1
+  expect mapper.counts().flushes_saved() == 0
+}
+
+test "an alias that reads a dirty color can write without a second fault" {
+  var mapper = aliased_mapper()
+  mapper.write(first, 0, [1])
+  expect mapper.peek(aligned) == 1
+  mapper.write(aligned, 0, [2])
+  expect mapper.counts().faults == 2
 }

@@ -1,17 +1,11 @@
 // A list of pages for each frame, where no page is in two lists. The links are in a table that's
 // indexed by page, so adding and removing take constant time and never allocate.
 
-import ./units { Frame, Page }
+import ./units { Frame, PackedPage, Page, no_page }
 
-// A page's number, or `no_page`. It's half the size of an optional.
-type Link = u32
+type Neighbors { previous: PackedPage = no_page, next: PackedPage = no_page }
 
-// A machine's count of pages is a u32, so no page has this number.
-const no_page: Link = 0xffff_ffff
-
-type Neighbors { previous: Link = no_page, next: Link = no_page }
-
-pub type AliasLists { heads: List<Link>, neighbors: List<Neighbors> }
+pub type AliasLists { heads: List<PackedPage>, neighbors: List<Neighbors> }
 
 pub fn AliasLists.new(pages: u32, frames: u32) -> AliasLists {
   AliasLists { heads: List.filled(frames, no_page), neighbors: List.filled(pages, Neighbors {}) }
@@ -37,6 +31,6 @@ pub fn AliasLists.remove(edit self, frame: Frame, page: Page) {
   if next != no_page { @neighbors[next].previous = previous }
 }
 
-fn page_at(link: Link) -> Page? {
+fn page_at(link: PackedPage) -> Page? {
   if link == no_page { none } else { Page(link) }
 }

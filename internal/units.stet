@@ -6,6 +6,12 @@ pub const max_colors = 8
 // The number of a virtual page.
 pub type Page = distinct u32
 
+// A page's number, or `no_page`. It's half the size of an optional.
+pub type PackedPage = u32
+
+// A machine's count of pages is a u32, so no page has this number.
+pub const no_page: PackedPage = 0xffff_ffff
+
 // The number of a physical page.
 pub type Frame = distinct u32
 

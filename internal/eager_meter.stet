@@ -1,0 +1,28 @@
+// Counts the flushes that an eager layer would have made, so that the savings can be reported.
+// Nothing that keeps the cache correct depends on it.
+//
+// The eager layer knows nothing of colors, so it lets one alias of a frame use the cache at a time.
+// It flushes that alias when anything else touches the frame, and when the alias is unmapped.
+
+import ./units { Frame, PackedPage, Page, no_page }
+
+pub type EagerMeter { cached_aliases: List<PackedPage>, pub readonly flushes: Int = 0 }
+
+pub fn EagerMeter.new(frames: u32) -> EagerMeter {
+  EagerMeter { cached_aliases: List.filled(frames, no_page) }
+}
+
+pub fn EagerMeter.record_access(edit self, frame: Frame, page: Page) {
+  @switch_to(frame, u32(page))
+}
+
+pub fn EagerMeter.record_transfer(edit self, frame: Frame) { @switch_to(frame, no_page) }
+
+pub fn EagerMeter.record_unmap(edit self, frame: Frame, page: Page) {
+  if @cached_aliases[Int(frame)] == u32(page) { @switch_to(frame, no_page) }
+}
+
+fn EagerMeter.switch_to(edit self, frame: Frame, alias: PackedPage) {
+  previous = replace(edit @cached_aliases[Int(frame)], alias)
+  if previous != no_page and previous != alias { @flushes += 1 }
+}
