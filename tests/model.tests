@@ -1,0 +1,204 @@
+// Runs the layer beside a machine that has no cache, and checks the rules after every call.
+
+import random
+import vcache { Frame, Geometry, Mapper, Mapping, Page, Permission, Refusal }
+
+const pages = 18
+const frames = 3
+
+// Each of these includes one number that the machine doesn't have.
+type PageNumber = u32 where it <= pages
+type FrameNumber = u32 where it <= frames
+
+// There are few ranges, so that they often overlap.
+table Span     | offset: Int | size: Size {
+  first_byte   | 0           | 1
+  across_lines | 30          | 40
+  inside_line  | 33          | 4
+  last_byte    | 4095        | 1
+  all_but_one  | 1           | 4095
+  whole_page   | 0           | 4096
+  nothing      | 4096        | 0
+  past_the_end | 4095        | 2
+}
+
+type Step =
+  | map(PageNumber, FrameNumber, Permission)
+  | unmap(PageNumber)
+  | unmap_all(FrameNumber)
+  | protect(PageNumber, Permission)
+  | reuse(PageNumber, FrameNumber)
+  | read(PageNumber, Span)
+  | write(PageNumber, Span)
+  | device_read(FrameNumber, Span)
+  | device_write(FrameNumber, Span)
+
+type Model {
+  colors: Int,
+  mappings: Map<u32, Mapping> = Map(),
+  memory: List<List<u8>> = List.filled(frames, List.filled(4096, u8(0))),
+  // The one alias of each frame that an eager layer would have in the cache.
+  eager_aliases: Map<Frame, u32> = Map(),
+  eager_flushes: Int = 0,
+  // The color through which each frame was last used, unless a device has used it since.
+  last_colors: Map<Frame, Int> = Map(),
+  // Whether the latest step was a transfer, or an access that wasn't aligned with the one before.
+  may_clean: Bool = false,
+}
+
+// A step reads into `buffer`, or writes from it.
+fn Model.run(edit self, step: Step, edit buffer: [u8]) {
+  @may_clean = false
+  match step {
+    :map(page, frame, permission) => {
+      if page >= pages { fail Refusal.no_such_page }
+      mapping = Mapping { frame: existing(frame), permission }
+      if @mappings.has(page) { fail Refusal.already_mapped }
+      @mappings[page] = mapping
+    }
+    :unmap(page) => @unmap(page)
+    :unmap_all(frame) => @unmap_all(existing(frame))
+    :protect(page, permission) => @mappings[page] = Mapping { ..@mapped(page), permission }
+    :reuse(page, number) => {
+      if page >= pages { fail Refusal.no_such_page }
+      frame = existing(number)
+      if @mappings.get(page) is some(other) and other.frame != frame { fail Refusal.already_mapped }
+      @unmap_all(frame)
+      @mappings[page] = Mapping { frame, permission: :read_write }
+      @store(frame, page, :whole_page, [0; 4096])
+    }
+    :read(page, span) => @load(@mapped(page).frame, page, span, edit buffer)
+    :write(page, span) => {
+      if @mapped(page).permission == :read_only { fail Refusal.not_writable }
+      @store(@mapped(page).frame, page, span, buffer)
+    }
+    :device_read(frame, span) => @load(existing(frame), none, span, edit buffer)
+    :device_write(frame, span) => @store(existing(frame), none, span, buffer)
+  }
+}
+
+fn existing(frame: u32) -> Frame {
+  if frame >= frames { fail Refusal.no_such_frame }
+  Frame(frame)
+}
+
+fn Model.mapped(self, page: u32) -> Mapping { @mappings.get(page) else fail Refusal.not_mapped }
+
+fn Model.unmap(edit self, page: u32) {
+  frame = @mapped(page).frame
+  if @eager_aliases.get(frame) == page { @flush_eagerly(frame) }
+  _ = @mappings.swap_remove(page)
+}
+
+fn Model.unmap_all(edit self, frame: Frame) {
+  for page in @mappings.keys() {
+    if @mapped(page).frame == frame { @unmap(page) }
+  }
+}
+
+fn Model.load(edit self, frame: Frame, alias: u32?, span: Span, edit buffer: [u8]) {
+  @touch(frame, alias, span)
+  buffer[..span.size].copy_from(@memory[Int(frame)][span.offset..span.offset + span.size])
+}
+
+fn Model.store(edit self, frame: Frame, alias: u32?, span: Span, buffer: [u8]) {
+  @touch(frame, alias, span)
+  @memory[Int(frame)][span.offset..span.offset + span.size].copy_from(buffer[..span.size])
+}
+
+// With no alias, it's a device that touches the frame.
+fn Model.touch(edit self, frame: Frame, alias: u32?, span: Span) {
+  if span == :past_the_end { fail Refusal.outside_page }
+  if span == :nothing { return }
+
+  if alias is some(page) {
+    if @eager_aliases.get(frame) != page { @flush_eagerly(frame) }
+    @eager_aliases[frame] = page
+    @may_clean = @last_colors.get(frame) != Int(page) % @colors
+    @last_colors[frame] = Int(page) % @colors
+  } else {
+    @flush_eagerly(frame)
+    @may_clean = true
+    _ = @last_colors.swap_remove(frame)
+  }
+}
+
+fn Model.flush_eagerly(edit self, frame: Frame) {
+  if @eager_aliases.swap_remove(frame) is not none { @eager_flushes += 1 }
+}
+
+fn run(edit mapper: Mapper, step: Step, edit buffer: [u8]) {
+  match step {
+    :map(page, frame, permission) => mapper.map(Page(page), Frame(frame), permission)
+    :unmap(page) => mapper.unmap(Page(page))
+    :unmap_all(frame) => mapper.unmap_all(Frame(frame))
+    :protect(page, permission) => mapper.protect(Page(page), permission)
+    :reuse(page, frame) => mapper.reuse(Page(page), Frame(frame))
+    :read(page, span) => mapper.read(Page(page), span.offset, edit buffer[..span.size])
+    :write(page, span) => mapper.write(Page(page), span.offset, buffer[..span.size])
+    :device_read(frame, span) =>
+      mapper.device_read(Frame(frame), span.offset, edit buffer[..span.size])
+    :device_write(frame, span) =>
+      mapper.device_write(Frame(frame), span.offset, buffer[..span.size])
+  }
+}
+
+fn refusal_of(call: fn() fails Refusal) -> Refusal? {
+  call() catch refusal { return refusal }
+  none
+}
+
+fn expect_agreement(geometry: Geometry, steps: [Step]) {
+  var mapper = Mapper.new(geometry), model = Model { colors: geometry.colors }, rng = random.new(1)
+  for step in steps {
+    before = copy mapper
+    var actual = rng.bytes(4096)
+    var expected = copy actual
+    refusal = refusal_of(() => run(edit mapper, step, edit actual))
+    expect refusal == refusal_of(() => model.run(step, edit expected))
+    expect actual == expected
+    if refusal is not none { expect mapper == before }
+
+    (earlier, counts) = (before.counts(), mapper.counts())
+    if counts.flushes + counts.purges != earlier.flushes + earlier.purges {
+      expect model.may_clean
+      expect counts.faults > earlier.faults or step is :device_read(_, _) | :device_write(_, _)
+    }
+
+    expect counts.faults <= earlier.faults + 1
+    expect counts.eager_flushes == model.eager_flushes
+    expect counts.flushes_saved() >= 0
+  }
+}
+
+fn each_geometry() -> Geometry { Geometry { pages, frames, colors: each(1, 2, 4, 8) } }
+
+test "short runs agree with a machine that has no cache" (steps: List<Step>) {
+  aliases = [u32(0), 1, 2, 8].map(page => Step.map(page, 0, :read_write))
+  expect_agreement(each_geometry(), aliases + steps)
+}
+
+// Mostly reads and writes, so that aliases live long enough to conflict and to evict each other.
+fn random_step(edit rng: random.Rng) -> Step {
+  page = u32(rng.below(pages + 1))
+  frame = u32(rng.below(frames + 1))
+  span = Span.all[rng.below(Span.all.size)]
+  permission: Permission = if rng.chance(0.2) { :read_only } else { :read_write }
+  match rng.below(100) {
+    0 => :unmap_all(frame)
+    1..=2 => :reuse(page, frame)
+    3..=5 => :unmap(page)
+    6..=9 => :protect(page, permission)
+    10..=14 => :device_read(frame, span)
+    15..=19 => :device_write(frame, span)
+    20..=44 => :map(page, frame, permission)
+    45..=64 => :write(page, span)
+    else => :read(page, span)
+  }
+}
+
+test "long runs agree with a machine that has no cache" {
+  var rng = random.new(each(0..3)), steps = List<Step>()
+  for _ in 0..4000 { steps.push(random_step(edit rng)) }
+  expect_agreement(each_geometry(), steps)
+}
