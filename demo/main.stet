@@ -1,0 +1,58 @@
+// Shows the hazard on the bare machine, and then follows one frame through a small kernel's day.
+import vcache { Frame, Geometry, Mapper, Page }
+import ../machine { Entry, Machine }
+
+const geometry = Geometry { pages: 64, frames: 8, colors: 4 }
+const frame = Frame(3)
+
+// With four colors, the editor's and the viewer's pages land on the same cache positions.
+const editor = Page(16)
+const viewer = Page(32)
+const logger = Page(49)
+const newcomer = Page(2)
+
+fn main() {
+  show_the_hazard()
+  Console.print("\nWith the mapping layer:")
+  var mapper = Mapper.new(geometry)
+  for page in [editor, viewer, logger] { mapper.map(page, frame, :read_write) }
+
+  var word = [u8(0); 5]
+  mapper.write(editor, 0, "draft")
+  mapper.read(viewer, 0, edit word)
+  report(mapper, "an aligned alias reads", word)
+
+  mapper.read(logger, 0, edit word)
+  report(mapper, "an unaligned alias reads", word)
+
+  mapper.write(editor, 0, "final")
+  mapper.device_read(frame, 0, edit word)
+  report(mapper, "after an edit, a disk reads", word)
+
+  mapper.device_write(frame, 0, "reply")
+  mapper.read(logger, 0, edit word)
+  report(mapper, "after a packet, an alias reads", word)
+
+  mapper.write(editor, 0, "token")
+  mapper.reuse(newcomer, frame)
+  mapper.read(newcomer, 0, edit word)
+  report(mapper, "the frame's next owner reads", word)
+}
+
+fn show_the_hazard() {
+  var bare = Machine.new(geometry), word = [u8(0); 5]
+  for page in [editor, logger] { bare.set_entry(page, Entry { frame, access: :writable }) }
+  if bare.store(editor, 0, "draft") == :fault or bare.load(logger, 0, edit word) == :fault {
+    panic("both pages are writable")
+  }
+
+  Console.print("On the bare machine, one alias writes 'draft' and another reads {quoted(word)}.")
+}
+
+fn report(mapper: Mapper, event: Str, word: [u8]) {
+  counts = mapper.counts()
+  totals = "flushes {counts.flushes}, purges {counts.purges}, saved {counts.flushes_saved()}"
+  Console.print("  {event.pad_end(30)} {quoted(word)}  {totals}")
+}
+
+fn quoted(word: [u8]) -> Text { "'{word.replace([0], ".").utf8_lossy()}'" }

@@ -1,0 +1,18 @@
+import system { FakeLog, FakeStdout }
+
+test "the demo shows the hazard, and then the layer preventing it" {
+  var stdout = FakeStdout.new()
+  code = with Console = edit stdout, Log = FakeLog.new() { main() }
+  expect code == 0
+  expect stdout.out.utf8_lossy() == """
+    On the bare machine, one alias writes 'draft' and another reads '.....'.
+
+    With the mapping layer:
+      an aligned alias reads         'draft'  flushes 0, purges 0, saved 1
+      an unaligned alias reads       'draft'  flushes 1, purges 0, saved 1
+      after an edit, a disk reads    'final'  flushes 2, purges 0, saved 2
+      after a packet, an alias reads 'reply'  flushes 2, purges 1, saved 1
+      the frame's next owner reads   '.....'  flushes 2, purges 2, saved 2
+
+    """
+}
