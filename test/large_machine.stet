@@ -1,0 +1,86 @@
+// Runs a large machine through the layer, checks what each read sees, and prints the time taken. It
+// has all the pages of a 32-bit address space, and 256 MB of memory.
+import random
+import vcache { Frame, Geometry, Mapper, Page }
+
+const pages = 1 << 20
+const frames = 1 << 16
+const geometry = Geometry { pages, frames, colors: 8 }
+
+fn main() {
+  var mapper = Mapper.new(geometry)
+  crowd_one_frame(edit mapper)
+  use_every_frame(edit mapper)
+  counts = mapper.counts()
+  Console.print("{counts.flushes_saved()} of {counts.eager_flushes} flushes saved")
+}
+
+// This would take hours if a fault or an unmapping searched all of a frame's aliases.
+fn crowd_one_frame(edit mapper: Mapper) {
+  timed("map", pages, n => mapper.map(Page(n), Frame(0), :read_write))
+  timed("write, and read through an aligned alias", pages, n => {
+    mapper.write(Page(0), 0, n.le_bytes())
+    check_word(edit mapper, Page(8), n)
+  })
+
+  if mapper.counts().flushes + mapper.counts().purges != 0 { panic("aligned aliases were cleaned") }
+
+  timed(
+    "read, with a fault that cleans nothing",
+    pages,
+    n => check_word(edit mapper, Page(n), pages - 1),
+  )
+  timed("write, and read through an unaligned alias", pages - 1, n => {
+    mapper.write(Page(n), 0, n.le_bytes())
+    check_word(edit mapper, Page(n + 1), n)
+  })
+
+  timed("unmap", pages / 2, n => mapper.unmap(Page(n)))
+  mapper.unmap_all(Frame(0))
+}
+
+fn use_every_frame(edit mapper: Mapper) {
+  timed("reuse", frames, n => mapper.reuse(Page(n), Frame(n)))
+
+  var rng = random.new(1), words = List.filled(frames, u32(0))
+  var frame_of = List.filled_by(frames, page => u32(page))
+  for page in frames..pages {
+    frame_of.push(u32(rng.below(frames)))
+    mapper.map(Page(u32(page)), Frame(frame_of[page]), :read_write)
+  }
+
+  timed("random access or transfer", 2 * pages, n => {
+    page = u32(rng.below(pages))
+    frame = frame_of[page]
+    match rng.below(10) {
+      0 => check_device_word(edit mapper, Frame(frame), words[frame])
+      1 => {
+        mapper.device_write(Frame(frame), 0, n.le_bytes())
+        words[frame] = n
+      }
+      2..=3 => {
+        mapper.write(Page(page), 0, n.le_bytes())
+        words[frame] = n
+      }
+      else => check_word(edit mapper, Page(page), words[frame])
+    }
+  })
+}
+
+fn check_word(edit mapper: Mapper, page: Page, expected: u32) {
+  var word = [u8(0); 4]
+  mapper.read(page, 0, edit word)
+  if word != expected.le_bytes() { panic("an alias missed the latest write") }
+}
+
+fn check_device_word(edit mapper: Mapper, frame: Frame, expected: u32) {
+  var word = [u8(0); 4]
+  mapper.device_read(frame, 0, edit word)
+  if word != expected.le_bytes() { panic("a device missed the latest write") }
+}
+
+fn timed<E>(label: Str, count: u32, step: fn(u32) fails E) fails E {
+  start = Clock.monotonic()
+  for n in 0..count { step(u32(n)) }
+  Console.print("{label}: {(Clock.monotonic() - start).micros() * 1000 / count} ns")
+}
