@@ -38,9 +38,15 @@ pub data Plan {
 // Each field has a bit for each color. A color is current if a read through it sees the latest
 // write, and differs if its lines may disagree with memory.
 pub type FrameState { current: u8, differs: u8 }
+  // While a color is dirty, no other is current.
+  claim (@current & @differs) == 0 or (@current & (@current -% 1)) == 0
 
 // Returns the state of a frame that has no lines in the cache.
-pub fn FrameState.new() -> FrameState { FrameState { current: 0, differs: 0 } }
+pub fn FrameState.new() -> FrameState {
+  claim every color in 0..8 { result.status(color) == :empty }
+
+  FrameState { current: 0, differs: 0 }
+}
 
 pub fn FrameState.status(self, color: Color) -> Status {
   status_of(@is_current(color), (@differs & bit_of(color)) != 0)
@@ -51,6 +57,25 @@ pub fn FrameState.is_current(self, color: Color) -> Bool { (@current & bit_of(co
 
 // Records a use of the frame, and returns what the caller has to do before that use.
 pub fn FrameState.prepare(edit self, agent: Agent, action: Action) -> Plan {
+  spec before = old self
+
+  claim every color in 0..8 {
+    @status(color) == next_status(before.status(color), agent == :processor(color), action)
+  }
+
+  claim every color in 0..8 {
+    result.withdraws or not before.is_current(color) or @is_current(color)
+  }
+
+  claim every color in 0..8 {
+    is_hidden = before.status(color) == :dirty and agent != :processor(color)
+    is_in_the_way = before.status(color) == :stale and agent == :processor(color)
+    (result.dirty_lines == :flush(color)) == (is_hidden and action != :overwrite)
+      and (result.dirty_lines == :purge(color)) == (is_hidden and action == :overwrite)
+      and (result.stale_lines == :purge(color)) == (is_in_the_way and action != :overwrite)
+      and result.stale_lines != :flush(color)
+  }
+
   own = if agent is :processor(color) { bit_of(color) } else { 0 }
   dirty_elsewhere = @current & @differs & ~own
   stale_here = ~@current & @differs & own
@@ -72,6 +97,18 @@ pub fn FrameState.prepare(edit self, agent: Agent, action: Action) -> Plan {
   }
 
   plan
+}
+
+// What `prepare` does to each color, where `is_used` says that the agent goes through that color.
+pub table next_status(status: Status, is_used: Bool, action: Action) -> Status {
+  _      | true  | :write or :overwrite => :dirty
+  :dirty | true  | :read                => :dirty
+  _      | true  | :read                => :clean
+  :clean | false | :read                => :clean
+  :clean | false | :write or :overwrite => :stale
+  :stale | false | _                    => :stale
+  :dirty | false | _                    => :empty
+  :empty | false | _                    => :empty
 }
 
 table status_of(is_current: Bool, differs: Bool) -> Status {
