@@ -31,6 +31,7 @@ pub type Machine {
   entries: List<Entry>,
   pub readonly memory: Memory,
 }
+  claim @entries.size == @geometry.pages
 
 // Returns a machine whose memory is all zeros, and whose pages are all closed.
 pub fn Machine.new(geometry: Geometry) -> Machine {

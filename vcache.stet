@@ -71,9 +71,16 @@ pub type Mapper {
   eager: EagerMeter,
   faults: Int = 0,
 }
+  claim @permissions.size == @machine.geometry.pages and @states.size == @machine.geometry.frames
+  claim @aliases.has_size(@permissions.size, @states.size)
+  claim @open.has_size(@permissions.size, @states.size)
+  claim every page: Page { @is_listed_rightly(page) }
 
 // Returns the layer on a new machine, whose memory is all zeros and whose pages aren't mapped.
 pub fn Mapper.new(geometry: Geometry) -> Mapper {
+  claim result.machine.geometry == geometry
+  claim every page: Page { result.mapping(page) is none }
+
   Mapper {
     machine: Machine.new(geometry),
     states: List.filled(geometry.frames, FrameState.new()),
@@ -107,6 +114,10 @@ pub fn Mapper.counts(self) -> Counts {
 
 // Makes a page an alias of a frame, whose bytes stay as they are.
 pub fn Mapper.map(edit self, page: Page, frame: Frame, permission: Permission) fails Refusal {
+  claim succeeds == (@has_page(page) and @has_frame(frame) and (old self).mapping(page) is none)
+  claim if fails { identical(self, old self) }
+  claim if succeeds { @has_remapped(old self, page, Mapping { frame, permission }) }
+
   if not @has_page(page) { fail :no_such_page }
   if not @has_frame(frame) { fail :no_such_frame }
   if @mapping(page) is not none { fail :already_mapped }
@@ -118,6 +129,10 @@ pub fn Mapper.map(edit self, page: Page, frame: Frame, permission: Permission) f
 
 // Removes an alias. Its lines stay in the cache, where the next alias of its color can use them.
 pub fn Mapper.unmap(edit self, page: Page) fails Refusal {
+  claim succeeds == ((old self).mapping(page) is not none)
+  claim if fails { identical(self, old self) }
+  claim @has_remapped(old self, page, none)
+
   mapping = @mapping(page) else fail :not_mapped
 
   @close(page)
@@ -129,14 +144,33 @@ pub fn Mapper.unmap(edit self, page: Page) fails Refusal {
 // Removes every alias of a frame, whose bytes stay as they are. A device can then save the frame,
 // or fill it for a new owner.
 pub fn Mapper.unmap_all(edit self, frame: Frame) fails Refusal {
+  claim succeeds == @has_frame(frame)
+  claim if fails { identical(self, old self) }
+  claim every page: Page { @mapping(page) == (old self).mapping_unless(page, frame) }
+
   if not @has_frame(frame) { fail :no_such_frame }
 
-  while @aliases.first(frame) is some(page) { @unmap(page) }
+  while @aliases.first(frame) is some(page) {
+    invariant every other: Page {
+      @mapping_unless(other, frame) == (old self).mapping_unless(other, frame)
+    }
+
+    @unmap(page)
+  }
 }
 
 // Takes a frame from whoever has it, and gives it to a new owner at `page`, writable and full of
 // zeros. The page may be one of the frame's old aliases, but not an alias of another frame.
 pub fn Mapper.reuse(edit self, page: Page, frame: Frame) fails Refusal {
+  claim succeeds
+    == (@has_page(page) and @has_frame(frame) and (old self).mapping_unless(page, frame) is none)
+  claim if fails { identical(self, old self) }
+  claim if succeeds {
+    @mapping(page) == Mapping { frame, permission: :read_write } and every other: Page {
+      other == page or @mapping(other) == (old self).mapping_unless(other, frame)
+    }
+  }
+
   if not @has_page(page) { fail :no_such_page }
   if not @has_frame(frame) { fail :no_such_frame }
   if @mapping(page) is some(mapping) and mapping.frame != frame { fail :already_mapped }
@@ -150,6 +184,12 @@ pub fn Mapper.reuse(edit self, page: Page, frame: Frame) fails Refusal {
 }
 
 pub fn Mapper.protect(edit self, page: Page, permission: Permission) fails Refusal {
+  claim succeeds == ((old self).mapping(page) is not none)
+  claim if fails { identical(self, old self) }
+  claim if (old self).mapping(page) is some(before) {
+    @has_remapped(old self, page, Mapping { ..before, permission })
+  }
+
   mapping = @mapping(page) else fail :not_mapped
 
   if permission == :read_only and @machine.entry(page).access == :writable {
@@ -161,6 +201,10 @@ pub fn Mapper.protect(edit self, page: Page, permission: Permission) fails Refus
 
 // Has the processor fill `out` from a page, starting at `offset`.
 pub fn Mapper.read(edit self, page: Page, offset: Int, edit out: [u8]) fails Refusal {
+  claim succeeds == (@mapping(page) is not none and 0 <= offset and offset + out.size <= page_size)
+  claim if fails { identical(self, old self) }
+  claim @has_same_mappings(old self)
+
   mapping = @mapping(page) else fail :not_mapped
   if not fits_in_page(offset, out.size) { fail :outside_page }
   if out.is_empty() { return }
@@ -171,6 +215,13 @@ pub fn Mapper.read(edit self, page: Page, offset: Int, edit out: [u8]) fails Ref
 
 // Has the processor write `bytes` to a page, starting at `offset`.
 pub fn Mapper.write(edit self, page: Page, offset: Int, bytes: [u8]) fails Refusal {
+  claim succeeds
+    == (@mapping(page)?.permission == :read_write
+      and 0 <= offset
+      and offset + bytes.size <= page_size)
+  claim if fails { identical(self, old self) }
+  claim @has_same_mappings(old self)
+
   mapping = @mapping(page) else fail :not_mapped
   if mapping.permission == :read_only { fail :not_writable }
   if not fits_in_page(offset, bytes.size) { fail :outside_page }
@@ -184,6 +235,10 @@ pub fn Mapper.write(edit self, page: Page, offset: Int, bytes: [u8]) fails Refus
 
 // Has a device fill `out` from a frame, starting at `offset`. The frame needn't be mapped.
 pub fn Mapper.device_read(edit self, frame: Frame, offset: Int, edit out: [u8]) fails Refusal {
+  claim succeeds == (@has_frame(frame) and 0 <= offset and offset + out.size <= page_size)
+  claim if fails { identical(self, old self) }
+  claim @has_same_mappings(old self)
+
   if not @has_frame(frame) { fail :no_such_frame }
   if not fits_in_page(offset, out.size) { fail :outside_page }
   if out.is_empty() { return }
@@ -195,6 +250,10 @@ pub fn Mapper.device_read(edit self, frame: Frame, offset: Int, edit out: [u8]) 
 
 // Has a device write `bytes` to a frame, starting at `offset`, whatever its aliases' permissions.
 pub fn Mapper.device_write(edit self, frame: Frame, offset: Int, bytes: [u8]) fails Refusal {
+  claim succeeds == (@has_frame(frame) and 0 <= offset and offset + bytes.size <= page_size)
+  claim if fails { identical(self, old self) }
+  claim @has_same_mappings(old self)
+
   if not @has_frame(frame) { fail :no_such_frame }
   if not fits_in_page(offset, bytes.size) { fail :outside_page }
   if bytes.is_empty() { return }
@@ -212,6 +271,9 @@ fn write_action(size: Size) -> Action {
 }
 
 fn Mapper.handle_fault(edit self, page: Page, mapping: Mapping, action: Action) {
+  proved require @mapping(page) == mapping
+  claim @has_same_mappings(old self)
+
   @faults += 1
   Mapping { frame, permission } = mapping
   color = @machine.color_of(page)
@@ -225,6 +287,8 @@ fn Mapper.handle_fault(edit self, page: Page, mapping: Mapping, action: Action) 
 
 // Makes it safe for an agent to use a frame. Nothing else cleans the cache.
 fn Mapper.prepare(edit self, frame: Frame, agent: Agent, action: Action) {
+  claim @has_same_mappings(old self)
+
   plan = @states[Int(frame)].prepare(agent, action)
   if plan.withdraws { @close_conflicting_aliases(frame) }
   if plan.dirty_lines is some(cleaning) { @clean(frame, cleaning) }
@@ -239,9 +303,14 @@ fn Mapper.clean(edit self, frame: Frame, cleaning: Cleaning) {
 }
 
 fn Mapper.close_conflicting_aliases(edit self, frame: Frame) {
+  claim @has_same_mappings(old self)
+
   state = @states[Int(frame)]
   var cursor = @open.first(frame)
   while cursor is some(page) {
+    invariant @has_same_mappings(old self)
+    invariant if cursor is some(next) { @open.frame_of(next) == frame }
+
     cursor = @open.next(page)
     if not state.is_current(@machine.color_of(page)) { @close(page) }
   }
@@ -249,8 +318,49 @@ fn Mapper.close_conflicting_aliases(edit self, frame: Frame) {
 
 // Withdraws a page's access, so that its next use faults.
 fn Mapper.close(edit self, page: Page) {
+  claim @has_same_mappings(old self)
+  claim every other: Page {
+    @access(other) == if other == page { :closed } else { (old self).access(other) }
+  }
+
+  claim every other: Page { @open.rank(other) == (old @open).rank(other) }
+
   Entry { frame, access } = @machine.entry(page)
   if access == :closed { return }
   @open.remove(frame, page)
   @machine.set_entry(page, Entry { frame, access: :closed })
+}
+
+// The claims above are written in these terms, which are never compiled.
+
+// A page is among its frame's aliases just when it's mapped, and among the open ones just when it
+// has access.
+spec fn Mapper.is_listed_rightly(self, page: Page) -> Bool {
+  frame = @mapping(page)?.frame
+  @aliases.frame_of(page) == frame
+    and if @access(page) == :closed {
+      @open.frame_of(page) is none
+    } else {
+      frame is not none and @open.frame_of(page) == frame
+    }
+}
+
+pub spec fn Mapper.access(self, page: Page) -> machine.Access {
+  if @has_page(page) { @machine.entry(page).access } else { :closed }
+}
+
+pub spec fn Mapper.has_same_mappings(self, before: Mapper) -> Bool {
+  every page: Page { @mapping(page) == before.mapping(page) }
+}
+
+// Whether one page now has this mapping, and the rest have those that they had before.
+pub spec fn Mapper.has_remapped(self, before: Mapper, page: Page, mapping: Mapping?) -> Bool {
+  every other: Page {
+    @mapping(other) == if other == page { mapping } else { before.mapping(other) }
+  }
+}
+
+// A page's mapping, unless that's of this frame.
+pub spec fn Mapper.mapping_unless(self, page: Page, frame: Frame) -> Mapping? {
+  if @mapping(page)?.frame == frame { none } else { @mapping(page) }
 }
