@@ -13,7 +13,9 @@ pub type Page = units.Page
 pub type Frame = units.Frame
 pub type Color = units.Color
 pub type ColorCount = units.ColorCount
+pub type Offset = units.Offset
 pub type Memory = memory.Memory
+pub type Copies = memory.Copies
 
 pub data Geometry { pages: u32, frames: u32, colors: ColorCount }
 
@@ -32,6 +34,7 @@ pub type Machine {
   pub readonly memory: Memory,
 }
   claim @entries.size == @geometry.pages
+  claim @memory.has_size(@geometry.frames, @geometry.colors)
 
 // Returns a machine whose memory is all zeros, and whose pages are all closed.
 pub fn Machine.new(geometry: Geometry) -> Machine {

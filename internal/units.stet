@@ -15,6 +15,9 @@ pub const no_page: PackedPage = 0xffff_ffff
 // The number of a physical page.
 pub type Frame = distinct u32
 
+// The position of a byte in its page.
+pub type Offset = Int where 0 <= it < page_size
+
 // A page-sized part of the cache. Pages of the same color land on the same cache positions.
 pub type Color = Int where 0 <= it < max_colors
 
