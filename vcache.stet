@@ -18,6 +18,7 @@ const zeros = [u8(0); page_size]
 pub type Page = units.Page
 pub type Frame = units.Frame
 pub type Color = units.Color
+pub type Offset = units.Offset
 pub type Status = frame_state.Status
 pub type Geometry = machine.Geometry
 pub type Machine = machine.Machine
@@ -75,6 +76,8 @@ pub type Mapper {
   claim @aliases.has_size(@permissions.size, @states.size)
   claim @open.has_size(@permissions.size, @states.size)
   claim every page: Page { @is_listed_rightly(page) }
+  claim every page: Page { @has_safe_access(page) }
+  claim every frame: Frame, color: Color, at: Offset { @is_tracked(frame, color, at) }
 
 // Returns the layer on a new machine, whose memory is all zeros and whose pages aren't mapped.
 pub fn Mapper.new(geometry: Geometry) -> Mapper {
@@ -210,7 +213,9 @@ pub fn Mapper.read(edit self, page: Page, offset: Int, edit out: [u8]) fails Ref
   if out.is_empty() { return }
 
   @eager.record_access(mapping.frame, page)
-  while @machine.load(page, offset, edit out) == :fault { @handle_fault(page, mapping, :read) }
+  if @machine.load(page, offset, edit out) == :done { return }
+  @handle_fault(page, mapping, :read)
+  if @machine.load(page, offset, edit out) == :fault { never }
 }
 
 // Has the processor write `bytes` to a page, starting at `offset`.
@@ -228,9 +233,9 @@ pub fn Mapper.write(edit self, page: Page, offset: Int, bytes: [u8]) fails Refus
   if bytes.is_empty() { return }
 
   @eager.record_access(mapping.frame, page)
-  while @machine.store(page, offset, bytes) == :fault {
-    @handle_fault(page, mapping, write_action(bytes.size))
-  }
+  if @machine.store(page, offset, bytes) == :done { return }
+  @handle_fault(page, mapping, write_action(bytes.size))
+  if @machine.store(page, offset, bytes) == :fault { never }
 }
 
 // Has a device fill `out` from a frame, starting at `offset`. The frame needn't be mapped.
@@ -272,7 +277,9 @@ fn write_action(size: Size) -> Action {
 
 fn Mapper.handle_fault(edit self, page: Page, mapping: Mapping, action: Action) {
   proved require @mapping(page) == mapping
+  proved require action == :read or mapping.permission == :read_write
   claim @has_same_mappings(old self)
+  claim if action == :read { @access(page) != :closed } else { @access(page) == :writable }
 
   @faults += 1
   Mapping { frame, permission } = mapping
@@ -288,11 +295,24 @@ fn Mapper.handle_fault(edit self, page: Page, mapping: Mapping, action: Action) 
 // Makes it safe for an agent to use a frame. Nothing else cleans the cache.
 fn Mapper.prepare(edit self, frame: Frame, agent: Agent, action: Action) {
   claim @has_same_mappings(old self)
+  claim every other: Frame, color: Color {
+    before = (old self).status_of(other, color)
+    after = frame_state.next_status(before, agent == :processor(color), action)
+    @status_of(other, color) == if other == frame { after } else { before }
+  }
 
-  plan = @states[Int(frame)].prepare(agent, action)
-  if plan.withdraws { @close_conflicting_aliases(frame) }
+  var state = @states[Int(frame)]
+  plan = state.prepare(agent, action)
+  if plan.withdraws { @close_conflicting_aliases(frame, state) }
   if plan.dirty_lines is some(cleaning) { @clean(frame, cleaning) }
   if plan.stale_lines is some(cleaning) { @clean(frame, cleaning) }
+  prove every color: Color, at: Offset {
+    if (old self).status_of(frame, color) == :dirty and agent != :processor(color) {
+      @machine.memory.copies(frame, color, at).cached is none
+    }
+  }
+
+  @states[Int(frame)] = state
 }
 
 fn Mapper.clean(edit self, frame: Frame, cleaning: Cleaning) {
@@ -302,14 +322,21 @@ fn Mapper.clean(edit self, frame: Frame, cleaning: Cleaning) {
   }
 }
 
-fn Mapper.close_conflicting_aliases(edit self, frame: Frame) {
+fn Mapper.close_conflicting_aliases(edit self, frame: Frame, state: FrameState) {
   claim @has_same_mappings(old self)
+  claim every page: Page {
+    if @open.frame_of(page) == frame { state.is_current(@machine.color_of(page)) }
+  }
 
-  state = @states[Int(frame)]
   var cursor = @open.first(frame)
   while cursor is some(page) {
     invariant @has_same_mappings(old self)
     invariant if cursor is some(next) { @open.frame_of(next) == frame }
+    invariant every other: Page {
+      if @open.frame_of(other) == frame {
+        @open.reaches(cursor, other) or state.is_current(@machine.color_of(other))
+      }
+    }
 
     cursor = @open.next(page)
     if not state.is_current(@machine.color_of(page)) { @close(page) }
@@ -343,6 +370,31 @@ spec fn Mapper.is_listed_rightly(self, page: Page) -> Bool {
     } else {
       frame is not none and @open.frame_of(page) == frame
     }
+}
+
+// An alias can read only at a current color, and write only at the dirty one.
+spec fn Mapper.has_safe_access(self, page: Page) -> Bool {
+  mapping = @mapping(page) else return true
+  status = @status_of(mapping.frame, @machine.color_of(page))
+  match @access(page) {
+    :closed => true
+    :readable => status is :clean | :dirty
+    :writable => status == :dirty and mapping.permission == :read_write
+  }
+}
+
+// A frame's state accounts for every copy that the cache has.
+spec fn Mapper.is_tracked(self, frame: Frame, color: Color, at: Offset) -> Bool {
+  copies = @machine.memory.copies(frame, color, at)
+  match @status_of(frame, color) {
+    :empty => copies.cached is none
+    :clean | :stale => not copies.is_dirty
+    :dirty => true
+  }
+}
+
+pub spec fn Mapper.status_of(self, frame: Frame, color: Color) -> Status {
+  if @has_frame(frame) { @states[Int(frame)].status(color) } else { :empty }
 }
 
 pub spec fn Mapper.access(self, page: Page) -> machine.Access {
