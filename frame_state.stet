@@ -31,8 +31,8 @@ pub data Plan {
   withdraws: Bool,
   // What to do with dirty lines that the agent can't see.
   dirty_lines: Cleaning?,
-  // What to do with stale lines that the agent would see.
-  stale_lines: Cleaning?,
+  // A color to purge, since the agent would see its stale lines.
+  stale_color: Color?,
 }
 
 // Each field has a bit for each color. A color is current if a read through it sees the latest
@@ -67,14 +67,7 @@ pub fn FrameState.prepare(edit self, agent: Agent, action: Action) -> Plan {
     result.withdraws or not before.is_current(color) or @is_current(color)
   }
 
-  claim every color in 0..8 {
-    is_hidden = before.status(color) == :dirty and agent != :processor(color)
-    is_in_the_way = before.status(color) == :stale and agent == :processor(color)
-    (result.dirty_lines == :flush(color)) == (is_hidden and action != :overwrite)
-      and (result.dirty_lines == :purge(color)) == (is_hidden and action == :overwrite)
-      and (result.stale_lines == :purge(color)) == (is_in_the_way and action != :overwrite)
-      and result.stale_lines != :flush(color)
-  }
+  claim before.needs(result, agent, action)
 
   own = if agent is :processor(color) { bit_of(color) } else { 0 }
   dirty_elsewhere = @current & @differs & ~own
@@ -87,16 +80,43 @@ pub fn FrameState.prepare(edit self, agent: Agent, action: Action) -> Plan {
   @current = (@current & ~withdrawn) | own
   @differs = (@differs & ~(dirty_elsewhere | stale_here)) | outdated | dirtied
 
-  var plan = Plan { withdraws: withdrawn != 0, dirty_lines: none, stale_lines: none }
+  prove every color in 0..8 {
+    (first_color(dirty_elsewhere) == color)
+      == (before.status(color) == :dirty and own != bit_of(color))
+  }
+
+  prove every color in 0..8 {
+    (first_color(stale_here) == color) == (before.status(color) == :stale and own == bit_of(color))
+  }
+
+  prove every color in 0..8 { (own == bit_of(color)) == (agent == :processor(color)) }
+  var plan = Plan { withdraws: withdrawn != 0, dirty_lines: none, stale_color: none }
   if first_color(dirty_elsewhere) is some(color) {
     plan.dirty_lines = if action == :overwrite { :purge(color) } else { :flush(color) }
   }
 
-  if action != :overwrite and first_color(stale_here) is some(color) {
-    plan.stale_lines = :purge(color)
-  }
-
+  if action != :overwrite { plan.stale_color = first_color(stale_here) }
   plan
+}
+
+// Whether a plan cleans all that's in the way of this use, and nothing else.
+pub spec fn FrameState.needs(self, plan: Plan, agent: Agent, action: Action) -> Bool {
+  every color in 0..8 {
+    is_hidden = @status(color) == :dirty and agent != :processor(color)
+    is_in_the_way = @status(color) == :stale and agent == :processor(color)
+    (plan.dirty_lines == :flush(color)) == (is_hidden and action != :overwrite)
+      and (plan.dirty_lines == :purge(color)) == (is_hidden and action == :overwrite)
+      and (plan.stale_color == color) == (is_in_the_way and action != :overwrite)
+  }
+}
+
+pub spec fn FrameState.dirty_color(self) -> Color? {
+  opaque
+
+  claim every color in 0..8 { (result == color) == (@status(color) == :dirty) }
+  claim every color in 0..8 { result is none or @status(color) != :clean }
+
+  first_color(@current & @differs)
 }
 
 // What `prepare` does to each color, where `is_used` says that the agent goes through that color.

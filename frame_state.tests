@@ -1,4 +1,4 @@
-const nothing_to_do = Plan { withdraws: false, dirty_lines: none, stale_lines: none }
+const nothing_to_do = Plan { withdraws: false, dirty_lines: none, stale_color: none }
 const withdraw_only = Plan { ..nothing_to_do, withdraws: true }
 
 // Returns a state in which color 0 is stale and color 7 is dirty.
@@ -30,7 +30,7 @@ test "one color needs nothing done, whatever it does" (color: Color, actions: Li
 test "a read at a stale color flushes the dirty one, and purges its own" {
   var state = stale_and_dirty()
   plan = state.prepare(:processor(0), :read)
-  expect plan == Plan { withdraws: true, dirty_lines: :flush(7), stale_lines: :purge(0) }
+  expect plan == Plan { withdraws: true, dirty_lines: :flush(7), stale_color: 0 }
   expect state.status(0) == :clean and state.status(7) == :empty
 }
 
