@@ -179,6 +179,16 @@ pub fn Mapper.reuse(edit self, page: Page, frame: Frame) fails Refusal {
   claim succeeds
     == (@has_page(page) and @has_frame(frame) and (old self).mapping_unless(page, frame) is none)
   claim if fails { identical(self, old self) }
+
+  // None of the old owner's dirty bytes reaches memory, or is left in the cache to do so later.
+  claim @has_written_nothing_back(old self, frame)
+  claim if succeeds and (old self).is_coherent() {
+    every color: Color, at: Offset {
+      copies = @machine.memory.copies(frame, color, at)
+      not copies.is_dirty or copies.cached == 0
+    }
+  }
+
   claim if succeeds and (old self).is_coherent() { @has_written(old self, frame, 0, zeros) }
   claim if succeeds {
     @mapping(page) == Mapping { frame, permission: :read_write } and every other: Page {
@@ -220,6 +230,8 @@ pub fn Mapper.read(edit self, page: Page, offset: Int, edit out: [u8]) fails Ref
   claim succeeds == (@mapping(page) is not none and 0 <= offset and offset + out.size <= page_size)
   claim if fails { identical(self, old self) }
   claim @has_same_mappings(old self)
+  claim if @faults == old @faults or (old self).is_current(page) { @has_cleaned_nothing(old self) }
+  claim if (succeeds and out.size > 0) or (old self).is_current(page) { @is_current(page) }
   claim if succeeds and (old self).is_coherent() and @mapping(page) is some(target) {
     @holds(target.frame, offset, out) and @has_same_bytes(old self)
   }
@@ -242,6 +254,12 @@ pub fn Mapper.write(edit self, page: Page, offset: Int, bytes: [u8]) fails Refus
       and offset + bytes.size <= page_size)
   claim if fails { identical(self, old self) }
   claim @has_same_mappings(old self)
+  claim if bytes.size == page_size and @mapping(page) is some(target) {
+    @has_written_nothing_back(old self, target.frame)
+  }
+
+  claim if @faults == old @faults or (old self).is_current(page) { @has_cleaned_nothing(old self) }
+  claim if (succeeds and bytes.size > 0) or (old self).is_current(page) { @is_current(page) }
   claim if succeeds and (old self).is_coherent() and @mapping(page) is some(target) {
     @has_written(old self, target.frame, offset, bytes)
   }
@@ -253,7 +271,10 @@ pub fn Mapper.write(edit self, page: Page, offset: Int, bytes: [u8]) fails Refus
 
   @eager.record_access(mapping.frame, page)
   if @store(page, offset, bytes) == :done { return }
+  prove @has_same_memory(old self) and (@is_coherent() or not (old self).is_coherent())
   @handle_fault(page, mapping, write_action(bytes.size))
+  prove @mapping(page) == mapping
+  prove if (old self).is_coherent() { @is_ready(mapping.frame, write_action(bytes.size)) }
   if @store(page, offset, bytes) == :fault { never }
 }
 
@@ -301,6 +322,7 @@ fn write_action(size: Size) -> Action {
 // One try at a read. It's right whenever the machine lets it through.
 fn Mapper.load(edit self, page: Page, offset: Int, edit out: [u8]) -> Outcome {
   claim @has_same_mappings(old self)
+  claim @has_cleaned_nothing(old self)
   claim (result == :fault) == ((old self).access(page) == :closed)
   claim if result == :fault { identical(self, old self) }
   claim if result == :done and (old self).is_coherent() and @mapping(page) is some(target) {
@@ -316,6 +338,8 @@ fn Mapper.load(edit self, page: Page, offset: Int, edit out: [u8]) -> Outcome {
 // One try at a write.
 fn Mapper.store(edit self, page: Page, offset: Int, bytes: [u8]) -> Outcome {
   claim @has_same_mappings(old self)
+  claim @has_cleaned_nothing(old self)
+  claim if @mapping(page) is some(target) { @has_written_nothing_back(old self, target.frame) }
   claim (result == :done) == ((old self).access(page) == :writable)
   claim if result == :fault { identical(self, old self) }
   claim if result == :done
@@ -333,6 +357,9 @@ fn Mapper.handle_fault(edit self, page: Page, mapping: Mapping, action: Action) 
   proved require @mapping(page) == mapping
   proved require action == :read or mapping.permission == :read_write
   claim @has_same_mappings(old self)
+  claim @faults == old @faults + 1
+  claim if (old self).is_current(page) { @has_cleaned_nothing(old self) }
+  claim if action == :overwrite { @has_written_nothing_back(old self, mapping.frame) }
   claim if (old self).is_coherent() {
     @is_ready(mapping.frame, action) and @has_kept_bytes(old self, mapping.frame, action)
   }
@@ -353,6 +380,11 @@ fn Mapper.handle_fault(edit self, page: Page, mapping: Mapping, action: Action) 
 // Makes it safe for an agent to use a frame. Nothing else cleans the cache.
 fn Mapper.prepare(edit self, frame: Frame, agent: Agent, action: Action) {
   claim @has_same_mappings(old self)
+  claim if agent is :processor(color) and (old self).status_of(frame, color) is :clean | :dirty {
+    @has_cleaned_nothing(old self)
+  }
+
+  claim if action == :overwrite { @has_written_nothing_back(old self, frame) }
   claim if (old self).is_coherent() {
     @is_ready(frame, action) and @has_kept_bytes(old self, frame, action)
   }
@@ -374,6 +406,7 @@ fn Mapper.prepare(edit self, frame: Frame, agent: Agent, action: Action) {
 
 fn Mapper.clean(edit self, frame: Frame, plan: Plan) {
   claim @has_same_mappings(old self)
+  claim if plan.dirty_lines is none and plan.stale_color is none { @has_cleaned_nothing(old self) }
   claim every page: Page { @access(page) == (old self).access(page) }
   claim follows_plan(old @machine.memory, @machine.memory, frame, plan)
 
@@ -520,6 +553,22 @@ spec fn Mapper.has_kept_bytes(self, before: Mapper, frame: Frame, action: Action
 // Whether memory and the cache weren't touched at all.
 pub spec fn Mapper.has_same_memory(self, before: Mapper) -> Bool {
   identical(@machine.memory, before.machine.memory) and identical(@states, before.states)
+}
+
+// Whether a page is mapped, at a color where its frame is clean or dirty.
+pub spec fn Mapper.is_current(self, page: Page) -> Bool {
+  @mapping(page) is some(mapping)
+    and @status_of(mapping.frame, @machine.color_of(page)) is :clean | :dirty
+}
+
+pub spec fn Mapper.has_cleaned_nothing(self, before: Mapper) -> Bool {
+  @counts().flushes == before.counts().flushes and @counts().purges == before.counts().purges
+}
+
+pub spec fn Mapper.has_written_nothing_back(self, before: Mapper, frame: Frame) -> Bool {
+  every at: Offset {
+    @machine.memory.stored(frame, at) == before.machine.memory.stored(frame, at)
+  }
 }
 
 pub spec fn Mapper.status_of(self, frame: Frame, color: Color) -> Status {
