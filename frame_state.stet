@@ -99,6 +99,10 @@ pub fn FrameState.prepare(edit self, agent: Agent, action: Action) -> Plan {
   plan
 }
 
+pub spec fn Plan.cleans(self, color: Color) -> Bool {
+  @dirty_lines == :flush(color) or @dirty_lines == :purge(color) or @stale_color == color
+}
+
 // Whether a plan cleans all that's in the way of this use, and nothing else.
 pub spec fn FrameState.needs(self, plan: Plan, agent: Agent, action: Action) -> Bool {
   every color in 0..8 {

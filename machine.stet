@@ -7,7 +7,7 @@
 pub module
 
 import ./internal/memory
-import ./internal/units
+import ./internal/units { fits_in_page }
 
 pub type Page = units.Page
 pub type Frame = units.Frame
@@ -34,6 +34,9 @@ pub type Machine {
   pub readonly memory: Memory,
 }
   claim @entries.size == @geometry.pages
+  claim every entry in @entries {
+    entry.access == :closed or Int(entry.frame) < @geometry.frames
+  }
   claim @memory.has_size(@geometry.frames, @geometry.colors)
 
 // Returns a machine whose memory is all zeros, and whose pages are all closed.
@@ -47,15 +50,21 @@ pub fn Machine.new(geometry: Geometry) -> Machine {
 
 pub fn Machine.color_of(self, page: Page) -> Color { Int(page) & (@geometry.colors - 1) }
 
-pub fn Machine.entry(self, page: Page) -> Entry { @entries[Int(page)] }
+pub fn Machine.entry(self, page: Page) -> Entry {
+  require Int(page) < @geometry.pages
+
+  @entries[Int(page)]
+}
 
 pub fn Machine.set_entry(edit self, page: Page, entry: Entry) {
-  require Int(entry.frame) < @geometry.frames
+  require Int(page) < @geometry.pages, Int(entry.frame) < @geometry.frames
 
   @entries[Int(page)] = entry
 }
 
 pub fn Machine.load(edit self, page: Page, offset: Int, edit out: [u8]) -> Outcome {
+  require Int(page) < @geometry.pages, fits_in_page(offset, out.size)
+
   entry = @entry(page)
   if entry.access == :closed { return :fault }
   @memory.load(entry.frame, @color_of(page), offset, edit out)
@@ -63,6 +72,8 @@ pub fn Machine.load(edit self, page: Page, offset: Int, edit out: [u8]) -> Outco
 }
 
 pub fn Machine.store(edit self, page: Page, offset: Int, bytes: [u8]) -> Outcome {
+  require Int(page) < @geometry.pages, fits_in_page(offset, bytes.size)
+
   entry = @entry(page)
   if entry.access != :writable { return :fault }
   @memory.store(entry.frame, @color_of(page), offset, bytes)
@@ -70,15 +81,27 @@ pub fn Machine.store(edit self, page: Page, offset: Int, bytes: [u8]) -> Outcome
 }
 
 pub fn Machine.device_read(self, frame: Frame, offset: Int, edit out: [u8]) {
+  require Int(frame) < @geometry.frames, fits_in_page(offset, out.size)
+
   @memory.load_uncached(frame, offset, edit out)
 }
 
 pub fn Machine.device_write(edit self, frame: Frame, offset: Int, bytes: [u8]) {
+  require Int(frame) < @geometry.frames, fits_in_page(offset, bytes.size)
+
   @memory.store_uncached(frame, offset, bytes)
 }
 
 // Removes a frame's lines from one color, and writes the dirty ones back to memory.
-pub fn Machine.flush(edit self, frame: Frame, color: Color) { @memory.flush(frame, color) }
+pub fn Machine.flush(edit self, frame: Frame, color: Color) {
+  require Int(frame) < @geometry.frames, color < @geometry.colors
+
+  @memory.flush(frame, color)
+}
 
 // Removes a frame's lines from one color, and loses what was written to them.
-pub fn Machine.purge(edit self, frame: Frame, color: Color) { @memory.purge(frame, color) }
+pub fn Machine.purge(edit self, frame: Frame, color: Color) {
+  require Int(frame) < @geometry.frames, color < @geometry.colors
+
+  @memory.purge(frame, color)
+}

@@ -6,23 +6,36 @@
 
 import ./units { Frame, PackedPage, Page, no_page }
 
-pub type EagerMeter { cached_aliases: List<PackedPage>, pub readonly flushes: Int = 0 }
+pub type EagerMeter {
+  pub readonly cached_aliases: List<PackedPage>,
+  pub readonly flushes: Size = 0,
+}
 
 pub fn EagerMeter.new(frames: u32) -> EagerMeter {
   EagerMeter { cached_aliases: List.filled(frames, no_page) }
 }
 
 pub fn EagerMeter.record_access(edit self, frame: Frame, page: Page) {
+  require Int(frame) < @cached_aliases.size
+
   @switch_to(frame, u32(page))
 }
 
-pub fn EagerMeter.record_transfer(edit self, frame: Frame) { @switch_to(frame, no_page) }
+pub fn EagerMeter.record_transfer(edit self, frame: Frame) {
+  require Int(frame) < @cached_aliases.size
+
+  @switch_to(frame, no_page)
+}
 
 pub fn EagerMeter.record_unmap(edit self, frame: Frame, page: Page) {
+  require Int(frame) < @cached_aliases.size
+
   if @cached_aliases[Int(frame)] == u32(page) { @switch_to(frame, no_page) }
 }
 
 fn EagerMeter.switch_to(edit self, frame: Frame, alias: PackedPage) {
+  require Int(frame) < @cached_aliases.size
+
   previous = replace(edit @cached_aliases[Int(frame)], alias)
   if previous != no_page and previous != alias { @flushes += 1 }
 }

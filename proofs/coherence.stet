@@ -244,9 +244,7 @@ spec fn is_cleaned(
 
 spec fn follows_plan(before: Memory, after: Memory, frame: Frame, plan: Plan) -> Bool {
   removes_lines = every color: Color, at: Offset {
-    is_removed = plan.dirty_lines == :flush(color)
-      or plan.dirty_lines == :purge(color)
-      or plan.stale_color == color
+    is_removed = plan.cleans(color)
     kept = Copies { ..before.copies(frame, color, at), stored: after.stored(frame, at) }
     after.copies(frame, color, at) == if is_removed { kept.purged() } else { kept }
   }
