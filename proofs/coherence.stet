@@ -23,18 +23,10 @@ proof fn access_keeps_byte(
   used = before.machine.color_of(page)
   prove before.has_safe_access(page) and before.is_tracked(frame, used, at)
   prove after.is_fresh(frame, used, at)
-  prove every color: Color {
-    after.status_of(frame, color) == before.status_of(frame, color)
-  }
 
   if before.status_of(frame, used) == :dirty {
     prove before.states[Int(frame)].dirty_color() == used
-    prove every color: Color {
-      color == used or before.status_of(frame, color) is :stale | :empty
-    }
 
-    prove every color: Color { after.is_tracked(frame, color, at) }
-    prove every color: Color { after.is_fresh(frame, color, at) }
     prove after.byte_at(frame, at) == after.machine.memory.copies(frame, used, at).seen()
     prove before.byte_at(frame, at) == before.machine.memory.copies(frame, used, at).seen()
   } else {
@@ -44,9 +36,6 @@ proof fn access_keeps_byte(
         or after.machine.memory.copies(frame, color, at)
           == before.machine.memory.copies(frame, color, at)
     }
-
-    prove every color: Color { after.is_fresh(frame, color, at) }
-    prove after.byte_at(frame, at) == before.byte_at(frame, at)
   }
 }
 
@@ -80,8 +69,6 @@ proof fn open_alias_is_right(mapper: Mapper, page: Page) {
       copies.seen() == mapper.byte_at(mapping.frame, at)
     }
   }
-
-  prove mapper.has_safe_access(page)
 }
 
 // Whether `after` follows from an access that didn't fault and wrote these bytes, if any. Only a
@@ -120,11 +107,10 @@ proof fn cleaning_keeps_bytes(
 
   prove every other: Frame, at: Offset {
     other == frame or after.byte_at(other, at) == before.byte_at(other, at)
-  } by {
-    prove after.machine.memory.copies(other, 0, at) == before.machine.memory.copies(other, 0, at)
   }
 
   if before.is_coherent() and action != :overwrite {
+    // Both halves follow from the same lemma about one byte.
     prove every color: Color, at: Offset { after.is_fresh(frame, color, at) } by {
       cleaning_keeps_byte(before, after, frame, agent, action, at)
     }
@@ -155,9 +141,6 @@ proof fn cleaning_keeps_byte(
 
   if before.states[Int(frame)].dirty_color() is some(dirty) and agent != :processor(dirty) {
     prove after.machine.memory.stored(frame, at) == before.byte_at(frame, at)
-    prove every color: Color {
-      color == dirty or before.status_of(frame, color) is :stale | :empty
-    }
 
     prove every color: Color {
       after.status_of(frame, color) == :stale
@@ -165,7 +148,6 @@ proof fn cleaning_keeps_byte(
     }
   } else {
     prove after.machine.memory.stored(frame, at) == before.machine.memory.stored(frame, at)
-    prove every color: Color { after.is_fresh(frame, color, at) }
   }
 }
 
