@@ -23,10 +23,12 @@ pub fn read_after(
   at: Offset,
   alias: Page?,
 ) -> (u8, u8) {
+  claim succeeds == (Int(frame) < geometry.frames)
   claim if succeeds { result.0 == result.1 }
 
   var mapper = Mapper.new(geometry), latest: u8 = 0, seen = [u8(0)]
   for call in calls {
+    invariant mapper.machine.geometry == geometry
     invariant mapper.is_coherent() and mapper.byte_at(frame, at) == latest
 
     if run(edit mapper, call, frame, at) is some(byte) { latest = byte }
@@ -87,6 +89,7 @@ fn make(edit mapper: Mapper, call: Call) {
 // through one page, it makes those of the calls that stay with that page's frame and color, or that
 // only change mappings, and returns how many flushes and purges they took.
 pub fn cleanings_among_aligned(edit mapper: Mapper, first: Page, calls: [Call]) -> (Int, Int) {
+  claim succeeds == ((old mapper).mapping(first) is not none)
   claim if succeeds { result == (0, 0) }
 
   var byte = [u8(0)]
