@@ -24,3 +24,6 @@
 - A device can use any frame, mapped or not, whatever the permissions of its aliases.
 - A flush that's been put off counts as saved until it's made, so the count of savings can go down.
 - A refused access isn't counted as a fault.
+- Unmapping a frame doesn't end its ownership, so its bytes are still there for its next alias. It
+  changes owners by `reuse`, or by `unmap_all` and a device's write of the whole frame.
+- `status` says that a color the machine doesn't have is empty.

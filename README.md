@@ -1,4 +1,88 @@
 # vcache
 
-A mapping layer that keeps a virtually indexed cache correct when one physical page has several
-addresses, and puts off flushes until they're needed.
+A mapping layer that keeps a virtually indexed cache correct when one physical page (a *frame*) has
+several addresses (its *aliases*). It puts off each flush until a fault or a device needs it, and
+counts the flushes that this saves. It's for kernel authors, and comes with the invented machine
+that it runs on.
+
+Add it with `stet add PATH/TO/THIS/FOLDER kernel/vcache`, and then:
+
+```stet
+import kernel/vcache { Frame, Geometry, Mapper, Page }
+
+fn main() {
+  var mapper = Mapper.new(Geometry { pages: 64, frames: 8, colors: 4 })
+  for page in [Page(0), Page(4), Page(1)] { mapper.map(page, Frame(3), :read_write) }
+
+  var word = [u8(0); 5]
+  mapper.write(Page(0), 0, "hello")
+  mapper.read(Page(4), 0, edit word)  // It has page 0's color, so there's no flush.
+  mapper.read(Page(1), 0, edit word)  // It has another, so the dirty lines are flushed first.
+
+  counts = mapper.counts()  // This prints "hello: 1 made, 1 saved".
+  Console.print("{word.utf8_lossy()}: {counts.flushes} made, {counts.flushes_saved()} saved")
+}
+```
+
+For a longer tour, run `stet build demo/main.stet -o tmp/demo && tmp/demo`.
+
+| A Mapper's call | What it does |
+|-|-|
+| `map`, `unmap`, `protect`, `unmap_all` | Change mappings, without touching the cache. |
+| `read`, `write` | Have the processor access a range inside one page, and handle its fault. |
+| `device_read`, `device_write` | Have a device access a range inside one frame. |
+| `reuse` | Takes a frame from its old aliases, and maps it for a new owner, full of zeros. |
+| `mapping`, `status` | Say what a page is mapped to, and what a color may hold of a frame. |
+| `counts` | Gives the faults, flushes and purges so far, and `flushes_saved()`. |
+
+A bad page, frame, range or permission fails with a `Refusal`. Savings are counted against an eager
+layer that lets one alias of a frame use the cache at a time, and a purge is charged as a flush.
+
+## The machine
+It has one processor, one address space, pages of 4,096 bytes and lines of 32. Its cache is
+direct-mapped, write-back and physically tagged, and holds 1, 2, 4 or 8 pages. Each of those is a
+*color*, and the low bits of a page's number choose one. Devices bypass the cache. A *flush* removes
+a frame's lines from one color and writes back the dirty ones, and a *purge* only removes them.
+
+`kernel/vcache/machine` is the bare machine, hazards and all. `kernel/vcache/frame_state` is the
+policy alone, for a kernel that has its own page tables.
+
+## How it works
+Each frame has two bits for each color:
+
+| Status | The color may hold | Its aliases may | Before it's used | When another color or a device uses the frame |
+|-|-|-|-|-|
+| empty | none of the frame | only fault | | |
+| clean | lines that agree with memory | read | | A write makes it stale. |
+| dirty | lines newer than memory | read and write | | It's flushed, and becomes empty. |
+| stale | outdated lines | only fault | It's purged. | |
+
+A write of a whole page needs none of the old bytes, so it purges another color's dirty lines and
+writes over its own stale ones. That's how `reuse` gets rid of the old owner's lines.
+
+The cache state is 2 bytes a frame. The reverse map, which finds the aliases to withdraw, adds 8
+bytes a frame and 16 a virtual page, beside that page's permission. The count of savings adds 4 a
+frame. With a million aliases of one frame, test/large_machine.stet has timed an access at about
+6 ns, a fault at 12 ns, and a write and an unaligned read, with their cleaning, at 100 ns.
+
+## What's proved
+These hold on the invented machine, for every geometry and every sequence of a Mapper's calls.
+- A read through any alias, or by a device, sees the latest write.
+- Once a frame has been read through one alias, reads and writes through its aliases of that color
+  cause no flush or purge, however they're mapped and unmapped in between. proved.stet states both
+  of these rules.
+- `reuse` writes none of the old owner's dirty bytes to memory, and leaves none in the cache. The
+  frame then reads as zeros, and has just the one alias.
+- A read or a write cleans nothing unless it faults. `map`, `unmap`, `protect` and `unmap_all` clean
+  nothing at all.
+- An access inside a page succeeds exactly when its mapping permits it, and a refused call leaves
+  the Mapper as it was.
+- Every call that changes a Mapper ends, and allocates nothing. None panics, unless a count passes
+  2^56.
+
+## What's only tested
+Every call is compared with a machine that has no cache, over generated runs. Only those tests and
+the examples check that the savings are exact and never negative, which refusal a bad call gets,
+and that a fault leaves the aliases that don't conflict with it open.
+
+The bare machine checks its pages, frames, colors and ranges at run time, and panics on a bad one.

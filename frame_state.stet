@@ -16,7 +16,8 @@ pub type Status =
   | dirty  // Lines that are newer than memory.
   | stale  // Lines that a later write has outdated. They're never written back.
 
-// An overwrite replaces every byte of the frame, so nothing that was there has to be saved.
+// An overwrite replaces every byte of the frame, so nothing that was there has to be saved. It has
+// to finish before anything reads the frame, since stale lines may be left for it to replace.
 pub type Action = read | write | overwrite
 
 // The processor goes through one color of the cache, and a device goes straight to memory.
