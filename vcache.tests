@@ -127,6 +127,14 @@ test "a device reads the latest write, even one that follows an earlier transfer
   expect mapper.flushes_and_purges() == (2, 0)
 }
 
+test "a device's read of a clean frame leaves its aliases open" {
+  var mapper = aliased_mapper()
+  expect mapper.peek(first) == 0
+  expect mapper.device_peek() == 0
+  expect mapper.peek(first) == 0
+  expect mapper.counts().faults == 1 and mapper.flushes_and_purges() == (0, 0)
+}
+
 test "a device's writes cost one purge, when a cached alias is next used" {
   var mapper = aliased_mapper()
   for page in [first, unaligned] { expect mapper.peek(page) == 0 }

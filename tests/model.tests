@@ -1,7 +1,8 @@
-// Runs the layer beside a machine that has no cache, and checks the rules after every call.
+// Runs the layer beside a machine that has no cache, and a plain account of what each call should
+// cost. It checks the rules after every call.
 
 import random
-import vcache { Frame, Geometry, Mapper, Mapping, Page, Permission, Refusal }
+import vcache { Counts, Frame, Geometry, Mapper, Mapping, Page, Permission, Refusal, Status }
 
 const pages = 18
 const frames = 3
@@ -33,6 +34,14 @@ type Step =
   | device_read(FrameNumber, Span)
   | device_write(FrameNumber, Span)
 
+// Who has which version of one frame. Each write makes a new version.
+type History { latest: Int = 0, in_memory: Int = 0, at_color: Map<Int, Int> = Map() }
+
+fn History.status(self, color: Int) -> Status {
+  version = @at_color.get(color) else return :empty
+  if version < @latest { :stale } else if version > @in_memory { :dirty } else { :clean }
+}
+
 type Model {
   colors: Int,
   mappings: Map<u32, Mapping> = Map(),
@@ -44,6 +53,12 @@ type Model {
   last_colors: Map<Frame, Int> = Map(),
   // Whether the latest step was a transfer, or an access that wasn't aligned with the one before.
   may_clean: Bool = false,
+  histories: List<History> = List.filled(frames, History {}),
+  // What each page can do without a fault, if anything.
+  open: Map<u32, Permission> = Map(),
+  faults: Int = 0,
+  flushes: Int = 0,
+  purges: Int = 0,
 }
 
 // A step reads into `buffer`, or writes from it.
@@ -58,7 +73,10 @@ fn Model.run(edit self, step: Step, edit buffer: [u8]) {
     }
     :unmap(page) => @unmap(page)
     :unmap_all(frame) => @unmap_all(existing(frame))
-    :protect(page, permission) => @mappings[page] = Mapping { ..@mapped(page), permission }
+    :protect(page, permission) => {
+      @mappings[page] = Mapping { ..@mapped(page), permission }
+      if permission == :read_only and @open.has(page) { @open[page] = :read_only }
+    }
     :reuse(page, number) => {
       if page >= pages { fail Refusal.no_such_page }
       frame = existing(number)
@@ -88,6 +106,7 @@ fn Model.unmap(edit self, page: u32) {
   frame = @mapped(page).frame
   if @eager_aliases.get(frame) == page { @flush_eagerly(frame) }
   _ = @mappings.swap_remove(page)
+  _ = @open.swap_remove(page)
 }
 
 fn Model.unmap_all(edit self, frame: Frame) {
@@ -97,17 +116,17 @@ fn Model.unmap_all(edit self, frame: Frame) {
 }
 
 fn Model.load(edit self, frame: Frame, alias: u32?, span: Span, edit buffer: [u8]) {
-  @touch(frame, alias, span)
+  @touch(frame, alias, span, writes: false)
   buffer[..span.size].copy_from(@memory[Int(frame)][span.offset..span.offset + span.size])
 }
 
 fn Model.store(edit self, frame: Frame, alias: u32?, span: Span, buffer: [u8]) {
-  @touch(frame, alias, span)
+  @touch(frame, alias, span, writes: true)
   @memory[Int(frame)][span.offset..span.offset + span.size].copy_from(buffer[..span.size])
 }
 
 // With no alias, it's a device that touches the frame.
-fn Model.touch(edit self, frame: Frame, alias: u32?, span: Span) {
+fn Model.touch(edit self, frame: Frame, alias: u32?, span: Span, writes: Bool) {
   if span == :past_the_end { fail Refusal.outside_page }
   if span == :nothing { return }
 
@@ -121,6 +140,43 @@ fn Model.touch(edit self, frame: Frame, alias: u32?, span: Span) {
     @may_clean = true
     _ = @last_colors.swap_remove(frame)
   }
+
+  @count_cleaning(frame, alias.map(page => Int(page) % @colors), span, writes)
+  if alias is some(page) { @count_fault(page, writes) }
+  for page in @open.keys() {
+    if @status_at(page) is :empty | :stale { _ = @open.swap_remove(page) }
+  }
+}
+
+// Gets a frame's latest version to one color, or to memory if it's a device that wants it.
+fn Model.count_cleaning(edit self, frame: Frame, through: Int?, span: Span, writes: Bool) {
+  edit history = @histories[Int(frame)]
+  needs_old_bytes = not (writes and span == :whole_page)
+  for color in 0..@colors {
+    if through != color and history.status(color) == :dirty {
+      if needs_old_bytes { @flushes += 1 } else { @purges += 1 }
+      if needs_old_bytes { history.in_memory = history.latest }
+      _ = history.at_color.swap_remove(color)
+    }
+
+    if through == color and history.status(color) == :stale and needs_old_bytes { @purges += 1 }
+  }
+
+  if writes { history.latest += 1 }
+  match through {
+    some(color) => history.at_color[color] = history.latest
+    none => history.in_memory = history.latest
+  }
+}
+
+fn Model.count_fault(edit self, page: u32, writes: Bool) {
+  if @open.get(page) is some(allowed) and (allowed == :read_write or not writes) { return }
+  @faults += 1
+  @open[page] = if @status_at(page) == :dirty { @mapped(page).permission } else { :read_only }
+}
+
+fn Model.status_at(self, page: u32) -> Status {
+  @histories[Int(@mapped(page).frame)].status(Int(page) % @colors)
 }
 
 fn Model.flush_eagerly(edit self, frame: Frame) {
@@ -162,6 +218,26 @@ fn expect_unchanged(mapper: Mapper, before: Mapper) {
   }
 }
 
+fn expect_same_state(mapper: Mapper, model: Model) {
+  expect mapper.counts() == Counts {
+    faults: model.faults,
+    flushes: model.flushes,
+    purges: model.purges,
+    eager_flushes: model.eager_flushes,
+  }
+
+  expect mapper.counts().flushes_saved() == model.eager_flushes - model.flushes - model.purges
+  for page in 0..=pages {
+    expect mapper.mapping(Page(u32(page))) == model.mappings.get(u32(page))
+  }
+
+  for frame, history in model.histories {
+    for color in 0..8 {
+      expect mapper.status(Frame(u32(frame)), color) == history.status(color)
+    }
+  }
+}
+
 fn expect_agreement(geometry: Geometry, steps: [Step]) {
   var mapper = Mapper.new(geometry), model = Model { colors: geometry.colors }, rng = random.new(1)
   for step in steps {
@@ -171,6 +247,7 @@ fn expect_agreement(geometry: Geometry, steps: [Step]) {
     refusal = refusal_of(() => run(edit mapper, step, edit actual))
     expect refusal == refusal_of(() => model.run(step, edit expected))
     expect actual == expected
+    expect_same_state(mapper, model)
     if refusal is not none { expect_unchanged(mapper, before) }
 
     (earlier, counts) = (before.counts(), mapper.counts())
@@ -180,7 +257,6 @@ fn expect_agreement(geometry: Geometry, steps: [Step]) {
     }
 
     expect counts.faults <= earlier.faults + 1
-    expect counts.eager_flushes == model.eager_flushes
     expect counts.flushes_saved() >= 0
   }
 }
