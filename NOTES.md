@@ -18,6 +18,7 @@
 4. Lines are cleaned only when a fault or a device transfer requires it.
 5. An access that its mapping permits always succeeds. Any other is refused, and changes nothing.
 6. The count of flushes saved is exact, and never negative.
+7. The cache state is two bytes a frame.
 
 ## Other rules
 - A read or a write of no bytes is checked like any other, but it doesn't fault or clean anything.

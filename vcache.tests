@@ -1,3 +1,5 @@
+import bytes { memory_size }
+
 const frame = Frame(1)
 
 // Three aliases of `frame`. The first two have the same color.
@@ -253,4 +255,22 @@ test "an alias that reads a dirty color can write without a second fault" {
   expect mapper.peek(aligned) == 1
   mapper.write(aligned, 0, [2])
   expect mapper.counts().faults == 2
+}
+
+// Returns the bytes that each extra frame, and each extra page, adds to something in a Mapper.
+fn bytes_per_frame_and_page(measure: fn(Mapper) -> Int?) -> (Int, Int) {
+  base = Geometry { pages: 256, frames: 256, colors: 8 }
+  geometries = [base, Geometry { ..base, frames: 512 }, Geometry { ..base, pages: 512 }]
+  sizes = geometries.map(geometry => measure(Mapper.new(geometry)) else never)
+  ((sizes[1] - sizes[0]).ceil_div(256), (sizes[2] - sizes[0]).ceil_div(256))
+}
+
+test "the cache state takes two bytes a frame" {
+  expect bytes_per_frame_and_page(mapper => memory_size(mapper.states)) == (2, 0)
+}
+
+test "the whole layer adds 14 bytes a frame and 18 a page to its machine" {
+  whole = bytes_per_frame_and_page(mapper => memory_size(mapper))
+  bare = bytes_per_frame_and_page(mapper => memory_size(mapper.machine))
+  expect (whole.0 - bare.0, whole.1 - bare.1) == (14, 18)
 }
