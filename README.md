@@ -33,6 +33,7 @@ For a longer tour, run `stet build demo/main.stet -o tmp/demo && tmp/demo`.
 | `device_read`, `device_write` | Have a device access a range inside one frame. |
 | `reuse` | Takes a frame from its old aliases, and maps it for a new owner, full of zeros. |
 | `mapping`, `status` | Say what a page is mapped to, and what a color may hold of a frame. |
+| `geometry`, `color_of`, `access` | Give the machine's sizes, a page's color, and what a page can do without a fault. |
 | `counts` | Gives the faults, flushes and purges so far, and `flushes_saved()`. |
 
 A bad page, frame, range or permission fails with a `Refusal`. Savings are counted against an eager
@@ -46,6 +47,10 @@ a frame's lines from one color and writes back the dirty ones, and a *purge* onl
 
 `kernel/vcache/machine` is the bare machine, hazards and all. `kernel/vcache/frame_state` is the
 policy alone, for a kernel that has its own page tables.
+
+A Mapper keeps its own machine private, so nothing can go round the layer. That matters because
+memory lags behind the cache: after `reuse`, it holds the old owner's bytes until the zeros are
+written back.
 
 ## How it works
 Each frame has two bits for each color:

@@ -28,7 +28,7 @@ pub fn read_after(
 
   var mapper = Mapper.new(geometry), latest: u8 = 0, seen = [u8(0)]
   for call in calls {
-    invariant mapper.machine.geometry == geometry
+    invariant mapper.geometry() == geometry
     invariant mapper.is_coherent() and mapper.byte_at(frame, at) == latest
 
     if run(edit mapper, call, frame, at) is some(byte) { latest = byte }
@@ -95,11 +95,11 @@ pub fn cleanings_among_aligned(edit mapper: Mapper, first: Page, calls: [Call]) 
   var byte = [u8(0)]
   mapper.read(first, 0, edit byte)
   frame = mapper.mapping(first)?.frame else never
-  colors = mapper.machine.geometry.colors
+  colors = mapper.geometry().colors
   color = Int(first) % colors
   before = mapper.counts()
   for call in calls {
-    invariant mapper.machine.geometry.colors == colors
+    invariant mapper.geometry().colors == colors
     invariant mapper.status_of(frame, color) is :clean | :dirty
     invariant mapper.counts().flushes == before.flushes and mapper.counts().purges == before.purges
 
