@@ -13,7 +13,7 @@ part proofs/coherence
 import ./frame_state { Action, Agent, FrameState, Plan }
 import ./internal/alias_lists { AliasLists }
 import ./internal/eager_meter { EagerMeter }
-import ./internal/units { fits_in_page }
+import ./internal/units { fits_in_page, one_if }
 import ./machine { Copies, Entry, Memory, Outcome }
 
 pub const page_size = units.page_size
@@ -132,6 +132,9 @@ pub fn Mapper.mapping(self, page: Page) -> Mapping? {
 // Says what one color of the cache may hold of a frame. A new alias costs no flush at a color
 // that's clean or dirty, so a kernel that's free to choose an address should choose one of those.
 pub fn Mapper.status(self, frame: Frame, color: Color) -> Status fails Refusal {
+  claim succeeds == (Int(frame) < @geometry().frames)
+  claim if succeeds { result == @status_of(frame, color) }
+
   if not @has_frame(frame) { fail :no_such_frame }
   @states[Int(frame)].status(color)
 }
@@ -223,6 +226,10 @@ pub fn Mapper.reuse(edit self, page: Page, frame: Frame) fails Refusal {
 
   claim if succeeds and (old self).is_coherent() { @has_written(old self, frame, 0, zeros) }
   claim if succeeds {
+    @has_prepared(old self, frame, :processor(@color_of(page)), :overwrite)
+  }
+
+  claim if succeeds {
     @mapping(page) == Mapping { frame, permission: :read_write } and every other: Page {
       other == page or @mapping(other) == (old self).mapping_unless(other, frame)
     }
@@ -262,7 +269,7 @@ pub fn Mapper.protect(edit self, page: Page, permission: Permission) fails Refus
 // Has the processor fill `out` from a page, starting at `offset`.
 pub fn Mapper.read(edit self, page: Page, offset: Int, edit out: [u8]) fails Refusal {
   claim succeeds == (@mapping(page) is not none and 0 <= offset and offset + out.size <= page_size)
-  claim if fails { identical(self, old self) }
+  claim if fails or out.size == 0 { identical(self, old self) and out == old out }
   claim terminates
   claim never allocates
   claim @has_same_mappings(old self)
@@ -270,6 +277,10 @@ pub fn Mapper.read(edit self, page: Page, offset: Int, edit out: [u8]) fails Ref
   claim if (succeeds and out.size > 0) or (old self).is_current(page) { @is_current(page) }
   claim if succeeds and (old self).is_coherent() and @mapping(page) is some(target) {
     @holds(target.frame, offset, out) and @has_same_bytes(old self)
+  }
+
+  claim if succeeds and out.size > 0 and @mapping(page) is some(target) {
+    @has_prepared(old self, target.frame, :processor(@color_of(page)), :read)
   }
 
   mapping = @mapping(page) else fail :not_mapped
@@ -291,7 +302,7 @@ pub fn Mapper.write(edit self, page: Page, offset: Int, bytes: [u8]) fails Refus
     == (@mapping(page)?.permission == :read_write
       and 0 <= offset
       and offset + bytes.size <= page_size)
-  claim if fails { identical(self, old self) }
+  claim if fails or bytes.size == 0 { identical(self, old self) }
   claim terminates
   claim never allocates
   claim @has_same_mappings(old self)
@@ -303,6 +314,10 @@ pub fn Mapper.write(edit self, page: Page, offset: Int, bytes: [u8]) fails Refus
   claim if (succeeds and bytes.size > 0) or (old self).is_current(page) { @is_current(page) }
   claim if succeeds and (old self).is_coherent() and @mapping(page) is some(target) {
     @has_written(old self, target.frame, offset, bytes)
+  }
+
+  claim if succeeds and bytes.size > 0 and @mapping(page) is some(target) {
+    @has_prepared(old self, target.frame, :processor(@color_of(page)), write_action(bytes.size))
   }
 
   mapping = @mapping(page) else fail :not_mapped
@@ -323,13 +338,15 @@ pub fn Mapper.write(edit self, page: Page, offset: Int, bytes: [u8]) fails Refus
 // Has a device fill `out` from a frame, starting at `offset`. The frame needn't be mapped.
 pub fn Mapper.device_read(edit self, frame: Frame, offset: Int, edit out: [u8]) fails Refusal {
   claim succeeds == (@has_frame(frame) and 0 <= offset and offset + out.size <= page_size)
-  claim if fails { identical(self, old self) }
+  claim if fails or out.size == 0 { identical(self, old self) and out == old out }
   claim terminates
   claim never allocates
   claim @has_same_mappings(old self)
   claim if succeeds and (old self).is_coherent() {
     @holds(frame, offset, out) and @has_same_bytes(old self)
   }
+
+  claim if succeeds and out.size > 0 { @has_prepared(old self, frame, :device, :read) }
 
   if not @has_frame(frame) { fail :no_such_frame }
   if not fits_in_page(offset, out.size) { fail :outside_page }
@@ -343,11 +360,14 @@ pub fn Mapper.device_read(edit self, frame: Frame, offset: Int, edit out: [u8]) 
 // Has a device write `bytes` to a frame, starting at `offset`, whatever its aliases' permissions.
 pub fn Mapper.device_write(edit self, frame: Frame, offset: Int, bytes: [u8]) fails Refusal {
   claim succeeds == (@has_frame(frame) and 0 <= offset and offset + bytes.size <= page_size)
-  claim if fails { identical(self, old self) }
+  claim if fails or bytes.size == 0 { identical(self, old self) }
   claim terminates
   claim never allocates
   claim @has_same_mappings(old self)
   claim if succeeds and (old self).is_coherent() { @has_written(old self, frame, offset, bytes) }
+  claim if succeeds and bytes.size > 0 {
+    @has_prepared(old self, frame, :device, write_action(bytes.size))
+  }
 
   if not @has_frame(frame) { fail :no_such_frame }
   if not fits_in_page(offset, bytes.size) { fail :outside_page }
@@ -362,6 +382,8 @@ fn Mapper.has_page(self, page: Page) -> Bool { Int(page) < @permissions.size }
 fn Mapper.has_frame(self, frame: Frame) -> Bool { Int(frame) < @states.size }
 
 fn write_action(size: Size) -> Action {
+  claim result != :read and (result == :overwrite) == (size == page_size)
+
   if size == page_size { :overwrite } else { :write }
 }
 
@@ -406,6 +428,7 @@ fn Mapper.handle_fault(edit self, page: Page, mapping: Mapping, action: Action) 
   proved require action == :read or mapping.permission == :read_write
   claim @has_same_mappings(old self)
   claim @faults == old @faults + 1
+  claim @has_prepared(old self, mapping.frame, :processor(@color_of(page)), action)
   claim if (old self).is_current(page) { @has_cleaned_nothing(old self) }
   claim if action == :overwrite { @has_written_nothing_back(old self, mapping.frame) }
   claim if (old self).is_coherent() {
@@ -439,11 +462,7 @@ fn Mapper.prepare(edit self, frame: Frame, agent: Agent, action: Action) {
     @is_ready(frame, action) and @has_kept_bytes(old self, frame, action)
   }
 
-  claim every other: Frame, color: Color {
-    before = (old self).status_of(other, color)
-    after = frame_state.next_status(before, agent == :processor(color), action)
-    @status_of(other, color) == if other == frame { after } else { before }
-  }
+  claim @has_prepared(old self, frame, agent, action)
 
   var state = @states[Int(frame)]
   plan = state.prepare(agent, action)
@@ -458,7 +477,12 @@ fn Mapper.clean(edit self, frame: Frame, plan: Plan) {
   require @has_frame(frame)
   proved require every color: Color { color < @machine.geometry.colors or not plan.cleans(color) }
   claim @has_same_mappings(old self)
-  claim if plan.dirty_lines is none and plan.stale_color is none { @has_cleaned_nothing(old self) }
+  claim @counts().flushes
+    == (old self).counts().flushes + one_if(plan.dirty_lines is some(:flush(_)))
+  claim @counts().purges
+    == (old self).counts().purges
+      + one_if(plan.dirty_lines is some(:purge(_)))
+      + one_if(plan.stale_color is not none)
   claim every page: Page { @access(page) == (old self).access(page) }
   claim follows_plan(old @machine.memory, @machine.memory, frame, plan)
 
@@ -617,6 +641,48 @@ pub spec fn Mapper.is_current(self, page: Page) -> Bool {
 
 pub spec fn Mapper.has_cleaned_nothing(self, before: Mapper) -> Bool {
   @counts().flushes == before.counts().flushes and @counts().purges == before.counts().purges
+}
+
+// Whether one use of a frame has cleaned just what was in its way, and changed just the statuses
+// that it had to.
+pub spec fn Mapper.has_prepared(
+  self,
+  before: Mapper,
+  frame: Frame,
+  agent: Agent,
+  action: Action,
+) -> Bool {
+  @has_cleaned_for(before, frame, agent, action) and every other: Frame, color: Color {
+    status = before.status_of(other, color)
+    next = frame_state.next_status(status, agent == :processor(color), action)
+    @status_of(other, color) == if other == frame { next } else { status }
+  }
+}
+
+// A use flushes the dirty lines that it can't see, and purges the stale ones that it would see. An
+// overwrite only purges those dirty lines.
+pub spec fn Mapper.has_cleaned_for(
+  self,
+  before: Mapper,
+  frame: Frame,
+  agent: Agent,
+  action: Action,
+) -> Bool {
+  hidden = one_if(before.dirty_color(frame) is some(dirty) and agent != :processor(dirty))
+  stale = one_if(agent is :processor(color) and before.status_of(frame, color) == :stale)
+  flushes = @counts().flushes - before.counts().flushes
+  purges = @counts().purges - before.counts().purges
+  if action == :overwrite {
+    flushes == 0 and purges == hidden
+  } else {
+    flushes == hidden and purges == stale
+  }
+}
+
+pub spec fn Mapper.dirty_color(self, frame: Frame) -> Color? {
+  claim every color: Color { (result == color) == (@status_of(frame, color) == :dirty) }
+
+  if @has_frame(frame) { @states[Int(frame)].dirty_color() } else { none }
 }
 
 pub spec fn Mapper.has_written_nothing_back(self, before: Mapper, frame: Frame) -> Bool {
