@@ -1,6 +1,7 @@
 // The rules of SPEC.md, each as a claim about a run of real calls. The package's users can't import
 // this file.
-import ./vcache { Color, Frame, Geometry, Mapper, Offset, Page, Permission }
+import ./frame_state { Action, Agent }
+import ./vcache { Color, Counts, Frame, Geometry, Mapper, Offset, Page, Permission }
 
 pub type Call =
   | map(Page, Frame, Permission)
@@ -85,35 +86,100 @@ fn make(edit mapper: Mapper, call: Call) {
   }
 }
 
-// Aliases that land on the same cache positions never cause a flush between them. After a read
-// through one page, it makes those of the calls that stay with that page's frame and color, or that
-// only change mappings, and returns how many flushes and purges they took.
-pub fn cleanings_among_aligned(edit mapper: Mapper, first: Page, calls: [Call]) -> (Int, Int) {
-  claim succeeds == ((old mapper).mapping(first) is not none)
-  claim if succeeds { result == (0, 0) }
+// Aliases that land on the same cache positions never cause a flush between them. It makes any
+// calls, on any frames, and adds up the cleaning done by these:
+// - a use of the frame through the color, unless it's the first since anyone else wrote the frame
+// - a device's read of the frame, unless an alias has written it since anyone else used it
+// - a call that uses no frame
+pub fn cleanings_among_aligned(
+  geometry: Geometry,
+  calls: [Call],
+  frame: Frame,
+  color: Color,
+) -> Tally {
+  claim result.flushes == 0 and result.purges == 0
 
-  var byte = [u8(0)]
-  mapper.read(first, 0, edit byte)
-  frame = mapper.mapping(first)?.frame else never
-  colors = mapper.geometry().colors
-  color = Int(first) % colors
-  before = mapper.counts()
+  var mapper = Mapper.new(geometry), tally = Tally {}
+  var has_missed_a_write = false
+  var holder = Agent.device  // The color that alone has the latest write, or else memory.
   for call in calls {
-    invariant mapper.geometry().colors == colors
-    invariant mapper.status_of(frame, color) is :clean | :dirty
-    invariant mapper.counts().flushes == before.flushes and mapper.counts().purges == before.purges
+    invariant tally.flushes == 0 and tally.purges == 0
+    invariant if mapper.dirty_color(frame) is some(dirty) { holder == :processor(dirty) }
+    invariant has_missed_a_write or has_nothing_in_the_way(mapper, frame, color)
 
-    is_allowed = match call {
-      :read(page, _, _) | :write(page, _, _) =>
-        mapper.mapping(page)?.frame == frame and Int(page) % colors == color
-      :map(_, _, _) | :unmap(_) | :unmap_all(_) | :protect(_, _) => true
-      :reuse(_, _) | :device_read(_, _, _) | :device_write(_, _, _) => false
+    before = mapper.counts()
+    use = observe(edit mapper, call) else {
+      tally.add(before, mapper.counts())
+      continue
     }
 
-    if is_allowed {
-      make(edit mapper, call) catch _ { continue }
+    if use.frame != frame { continue }
+
+    if use.agent == :processor(color) {
+      if not has_missed_a_write { tally.add(before, mapper.counts()) }
+      has_missed_a_write = false
+    } else if use.action != :read {
+      has_missed_a_write = true
+    } else if use.agent == :device and holder == :device {
+      tally.add(before, mapper.counts())
     }
+
+    if use.action != :read { holder = use.agent } else if use.agent != holder { holder = :device }
   }
 
-  (mapper.counts().flushes - before.flushes, mapper.counts().purges - before.purges)
+  tally
+}
+
+spec fn has_nothing_in_the_way(mapper: Mapper, frame: Frame, color: Color) -> Bool {
+  mapper.status_of(frame, color) != :stale and (mapper.dirty_color(frame) else color) == color
+}
+
+pub data Tally { calls: Int = 0, flushes: Int = 0, purges: Int = 0 }
+
+fn Tally.add(edit self, before: Counts, after: Counts) {
+  @calls += 1
+  @flushes += after.flushes - before.flushes
+  @purges += after.purges - before.purges
+}
+
+// A read or a write of at least one byte of a frame.
+data Use { frame: Frame, agent: Agent, action: Action }
+
+// Makes a call, and returns its use of a frame, if it had one and wasn't refused.
+fn observe(edit mapper: Mapper, call: Call) -> Use? {
+  claim match result {
+    some(use) => mapper.has_prepared(old mapper, use.frame, use.agent, use.action)
+    none => mapper.has_same_memory(old mapper)
+  }
+
+  use = intended_use(mapper, call)
+  make(edit mapper, call) catch _ { return none }
+  use
+}
+
+fn intended_use(mapper: Mapper, call: Call) -> Use? {
+  match call {
+    :read(page, _, size) if size > 0 => use_through(mapper, page, :read)
+    :write(page, _, bytes) if bytes.size > 0 => use_through(mapper, page, writing(bytes))
+    :device_read(frame, _, size) if size > 0 => Use { frame, agent: :device, action: :read }
+    :device_write(frame, _, bytes) if bytes.size > 0 => Use {
+      frame,
+      agent: :device,
+      action: writing(bytes),
+    }
+    :reuse(page, frame) => Use {
+      frame,
+      agent: :processor(mapper.color_of(page)),
+      action: :overwrite,
+    }
+    else => none
+  }
+}
+
+fn use_through(mapper: Mapper, page: Page, action: Action) -> Use? {
+  Use { frame: try mapper.mapping(page)?.frame, agent: :processor(mapper.color_of(page)), action }
+}
+
+fn writing(bytes: [u8]) -> Action {
+  if bytes.size == vcache.page_size { :overwrite } else { :write }
 }

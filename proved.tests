@@ -1,6 +1,6 @@
 // These show that the laws' functions really make the calls that they're given.
 
-const geometry = Geometry { pages: 8, frames: 1, colors: 4 }
+const geometry = Geometry { pages: 16, frames: 2, colors: 4 }
 const frame = Frame(0)
 
 test "the latest write is the last one that wasn't refused" {
@@ -15,11 +15,47 @@ test "the latest write is the last one that wasn't refused" {
   expect read_after(geometry, calls, frame, 3, each(some(Page(1)), none)) == (7, 7)
 }
 
+// Pages 1 and 5 are aligned aliases of `frame`, and page 2 is an unaligned one. Page 9 competes for
+// their color.
+const aliases: List<Call> = [
+  :map(Page(1), frame, :read_only),
+  :map(Page(5), frame, :read_write),
+  :map(Page(2), frame, :read_write),
+  :map(Page(9), Frame(1), :read_write),
+]
+
+// Returns how many of these calls the law says are free.
+fn free_calls(calls: List<Call>) -> Int {
+  tally = cleanings_among_aligned(geometry, aliases + calls, frame, 1)
+  expect tally.flushes == 0 and tally.purges == 0
+  tally.calls - aliases.size
+}
+
 test "a write through an aligned alias is among the calls that clean nothing" {
-  var mapper = Mapper.new(geometry), byte = [u8(0)]
-  mapper.map(Page(1), frame, :read_only)
-  calls: List<Call> = [:map(Page(5), frame, :read_write), :write(Page(5), 0, [7])]
-  expect cleanings_among_aligned(edit mapper, Page(1), calls) == (0, 0)
-  mapper.read(Page(1), 0, edit byte)
-  expect byte == [7]
+  calls: List<Call> = [:read(Page(1), 0, 1), :write(Page(5), 0, [7]), :read(Page(1), 0, 1)]
+  expect free_calls(calls) == 3
+  expect read_after(geometry, aliases + calls, frame, 0, Page(1)) == (7, 7)
+}
+
+test "aligned aliases stay free across uses of another frame, and others' reads of their own" {
+  between = each(
+    Call.read(Page(9), 0, 1),
+    Call.write(Page(9), 0, [1]),
+    Call.device_read(Frame(1), 0, 1),
+    Call.device_write(Frame(1), 0, [1]),
+    Call.reuse(Page(9), Frame(1)),
+    Call.device_read(frame, 0, 1),
+    Call.read(Page(2), 0, 1),
+  )
+
+  expect free_calls([:write(Page(5), 0, [7]), between, :read(Page(1), 0, 1)]) == 2
+}
+
+test "a device's read of a clean frame is free too" {
+  expect free_calls([:read(Page(1), 0, 1), :device_read(frame, 0, 1), :write(Page(5), 0, [7])]) == 3
+}
+
+test "only the first use after someone else's write is let off" {
+  write = each(Call.write(Page(2), 0, [7]), Call.device_write(frame, 0, [7]))
+  expect free_calls([write, :read(Page(1), 0, 1), :write(Page(5), 0, [8])]) == 1
 }
