@@ -1,5 +1,5 @@
-// The rules of SPEC.md, each as a claim about a run of real calls. The package's users can't import
-// this file.
+// The rules of SPEC.md and NOTES.md, each as a claim about a run of real calls. The package's users
+// can't import this file.
 import ./frame_state { Action, Agent }
 import ./vcache { Color, Counts, Frame, Geometry, Mapper, Offset, Page, Permission }
 
@@ -134,6 +134,71 @@ spec fn has_nothing_in_the_way(mapper: Mapper, frame: Frame, color: Color) -> Bo
   mapper.status_of(frame, color) != :stale and (mapper.dirty_color(frame) else color) == color
 }
 
+// A kernel can choose addresses by `status`. It maps a page at a color that's said to be clean or
+// dirty, reads and writes through it, and returns what that cleaned.
+pub fn cleanings_at_advised_color(edit mapper: Mapper, page: Page, frame: Frame) -> Tally? {
+  claim if succeeds and result is some(tally) { tally.flushes == 0 and tally.purges == 0 }
+  claim if Int(page) < mapper.geometry().pages
+      and Int(frame) < mapper.geometry().frames
+      and (old mapper).mapping(page) is none {
+    succeeds
+  }
+
+  // The color of any open alias is advised, so answering `:empty` for all of them won't do.
+  claim if succeeds and result is none {
+    every alias: Page {
+      if mapper.mapping(alias)?.frame == frame and mapper.color_of(alias) == mapper.color_of(page) {
+        mapper.access(alias) == :closed
+      }
+    }
+  }
+
+  if mapper.status(frame, mapper.color_of(page)) is :empty | :stale { return none }
+
+  var tally = Tally {}, byte = [u8(0)]
+  before = mapper.counts()
+  mapper.map(page, frame, :read_write)
+  mapper.read(page, 0, edit byte)
+  mapper.write(page, 0, byte)
+  tally.add(before, mapper.counts())
+  tally
+}
+
+// Readers don't get in each other's way. A device and a page read a frame. Then it makes the calls,
+// and unless one writes that frame or unmaps that page, it returns the counts from before and after
+// the page reads again.
+pub fn counts_around_second_read(
+  edit mapper: Mapper,
+  page: Page,
+  calls: [Call],
+) -> (Counts, Counts)? {
+  claim succeeds == ((old mapper).mapping(page) is not none)
+  claim if succeeds and result is some((before, after)) {
+    after.faults == before.faults
+      and after.flushes == before.flushes
+      and after.purges == before.purges
+  }
+
+  var byte = [u8(0)]
+  frame = mapper.mapping(page)?.frame else fail vcache.Refusal.not_mapped
+  mapper.device_read(frame, 0, edit byte)
+  mapper.read(page, 0, edit byte)
+  for call in calls {
+    invariant mapper.mapping(page)?.frame == frame and mapper.access(page) != :closed
+    invariant mapper.status_of(frame, mapper.color_of(page)) == :clean
+
+    if observe(edit mapper, call) is some(use) and use.frame == frame and use.action != :read {
+      return none
+    }
+
+    if mapper.mapping(page)?.frame != frame { return none }
+  }
+
+  earlier = mapper.counts()
+  mapper.read(page, 0, edit byte)
+  (earlier, mapper.counts())
+}
+
 pub data Tally { calls: Int = 0, flushes: Int = 0, purges: Int = 0 }
 
 fn Tally.add(edit self, before: Counts, after: Counts) {
@@ -150,6 +215,12 @@ fn observe(edit mapper: Mapper, call: Call) -> Use? {
   claim match result {
     some(use) => mapper.has_prepared(old mapper, use.frame, use.agent, use.action)
     none => mapper.has_same_memory(old mapper)
+  }
+
+  claim every page: Page {
+    if (old mapper).access(page) != :closed and mapper.is_current(page) {
+      mapper.access(page) != :closed
+    }
   }
 
   use = intended_use(mapper, call)
