@@ -88,6 +88,9 @@ pub type Mapper {
   claim every page: Page { @is_listed_rightly(page) }
   claim every page: Page { @has_safe_access(page) }
   claim every frame: Frame, color: Color, at: Offset { @is_tracked(frame, color, at) }
+  claim every frame: Frame {
+    if @eager_alias(frame) is some(page) { @mapping(page)?.frame == frame }
+  }
   // This one lapses between the fault for an overwrite and the overwrite itself.
   claim every pub method {
     if (old self).is_coherent() { @is_coherent() }
@@ -100,6 +103,7 @@ pub fn Mapper.new(geometry: Geometry) -> Mapper {
   claim every frame: Frame, at: Offset { result.byte_at(frame, at) == 0 }
   claim result.is_coherent()
   claim every frame: Frame, color: Color { result.status_of(frame, color) == :empty }
+  claim every frame: Frame { result.eager_alias(frame) is none }
   claim result.counts() == Counts { faults: 0, flushes: 0, purges: 0, eager_flushes: 0 }
 
   Mapper {
@@ -156,7 +160,7 @@ pub fn Mapper.map(edit self, page: Page, frame: Frame, permission: Permission) f
   claim if fails { identical(self, old self) }
   claim terminates
   claim never allocates
-  claim @has_same_memory(old self)
+  claim @has_same_memory(old self) and identical(@eager, old @eager)
   claim @faults == old @faults and @has_kept_access(old self, apart_from: none)
   claim if succeeds { @has_remapped(old self, page, Mapping { frame, permission }) }
 
@@ -179,6 +183,10 @@ pub fn Mapper.unmap(edit self, page: Page) fails Refusal {
   claim @faults == old @faults and @has_kept_access(old self, apart_from: none)
   claim @has_remapped(old self, page, none)
   claim every other: Page { @aliases.rank(other) == (old @aliases).rank(other) }
+  claim if (old self).mapping(page) is some(target) {
+    cached = (old self).eager_alias(target.frame)
+    @has_metered(old self, target.frame, if cached == page { none } else { cached })
+  }
 
   mapping = @mapping(page) else fail :not_mapped
 
@@ -198,11 +206,14 @@ pub fn Mapper.unmap_all(edit self, frame: Frame) fails Refusal {
   claim @has_same_memory(old self)
   claim @faults == old @faults and @has_kept_access(old self, apart_from: none)
   claim every page: Page { @mapping(page) == (old self).mapping_unless(page, frame) }
+  claim @has_metered(old self, frame, none)
 
   if not @has_frame(frame) { fail :no_such_frame }
 
   while @aliases.first(frame) is some(page) {
     decreases @aliases.steps_left(@aliases.first(frame))
+    invariant @has_metered(old self, frame, @eager_alias(frame))
+    invariant @eager_alias(frame) is none or @eager_alias(frame) == (old self).eager_alias(frame)
     invariant every other: Page {
       @mapping_unless(other, frame) == (old self).mapping_unless(other, frame)
     }
@@ -221,6 +232,11 @@ pub fn Mapper.reuse(edit self, page: Page, frame: Frame) fails Refusal {
   claim never allocates
   claim @has_kept_access(old self, apart_from: page)
   claim if succeeds { @faults == old @faults + 1 and @access(page) == :writable }
+  claim if succeeds {
+    @has_eager_alias(old self, frame, page)
+      and @counts().eager_flushes
+        == (old self).counts().eager_flushes + one_if((old self).eager_alias(frame) is not none)
+  }
 
   // None of the old owner's dirty bytes reaches memory, or is left in the cache to do so later.
   claim @has_written_nothing_back(old self, frame)
@@ -259,7 +275,7 @@ pub fn Mapper.protect(edit self, page: Page, permission: Permission) fails Refus
   claim if fails { identical(self, old self) }
   claim terminates
   claim never allocates
-  claim @has_same_memory(old self)
+  claim @has_same_memory(old self) and identical(@eager, old @eager)
   claim @faults == old @faults and @has_kept_access(old self, apart_from: page)
   claim @access(page) == match (old self).access(page) {
     :writable if permission == :read_only => :readable
@@ -299,6 +315,7 @@ pub fn Mapper.read(edit self, page: Page, offset: Int, edit out: [u8]) fails Ref
 
   claim if succeeds and out.size > 0 and @mapping(page) is some(target) {
     @has_prepared(old self, target.frame, :processor(@color_of(page)), :read)
+      and @has_metered(old self, target.frame, page)
   }
 
   mapping = @mapping(page) else fail :not_mapped
@@ -342,6 +359,7 @@ pub fn Mapper.write(edit self, page: Page, offset: Int, bytes: [u8]) fails Refus
 
   claim if succeeds and bytes.size > 0 and @mapping(page) is some(target) {
     @has_prepared(old self, target.frame, :processor(@color_of(page)), write_action(bytes.size))
+      and @has_metered(old self, target.frame, page)
   }
 
   mapping = @mapping(page) else fail :not_mapped
@@ -371,7 +389,9 @@ pub fn Mapper.device_read(edit self, frame: Frame, offset: Int, edit out: [u8]) 
     @holds(frame, offset, out) and @has_same_bytes(old self)
   }
 
-  claim if succeeds and out.size > 0 { @has_prepared(old self, frame, :device, :read) }
+  claim if succeeds and out.size > 0 {
+    @has_prepared(old self, frame, :device, :read) and @has_metered(old self, frame, none)
+  }
 
   if not @has_frame(frame) { fail :no_such_frame }
   if not fits_in_page(offset, out.size) { fail :outside_page }
@@ -393,6 +413,7 @@ pub fn Mapper.device_write(edit self, frame: Frame, offset: Int, bytes: [u8]) fa
   claim if succeeds and (old self).is_coherent() { @has_written(old self, frame, offset, bytes) }
   claim if succeeds and bytes.size > 0 {
     @has_prepared(old self, frame, :device, write_action(bytes.size))
+      and @has_metered(old self, frame, none)
   }
 
   if not @has_frame(frame) { fail :no_such_frame }
@@ -725,6 +746,26 @@ pub spec fn Mapper.dirty_color(self, frame: Frame) -> Color? {
   claim every color: Color { (result == color) == (@status_of(frame, color) == :dirty) }
 
   if @has_frame(frame) { @states[Int(frame)].dirty_color() } else { none }
+}
+
+// The one alias of a frame that the eager layer would have in the cache.
+pub spec fn Mapper.eager_alias(self, frame: Frame) -> Page? {
+  alias = try @eager.cached_aliases.get(Int(frame))
+  if alias == units.no_page { none } else { Page(alias) }
+}
+
+// Whether a frame now has this eager alias, and the rest have those that they had before.
+pub spec fn Mapper.has_eager_alias(self, before: Mapper, frame: Frame, alias: Page?) -> Bool {
+  every other: Frame {
+    @eager_alias(other) == if other == frame { alias } else { before.eager_alias(other) }
+  }
+}
+
+// Whether the eager layer has gone over to this alias, and been charged if it had a different one.
+pub spec fn Mapper.has_metered(self, before: Mapper, frame: Frame, alias: Page?) -> Bool {
+  is_flushed = before.eager_alias(frame) is some(previous) and alias != previous
+  @has_eager_alias(before, frame, alias)
+    and @counts().eager_flushes == before.counts().eager_flushes + one_if(is_flushed)
 }
 
 pub spec fn Mapper.has_written_nothing_back(self, before: Mapper, frame: Frame) -> Bool {
