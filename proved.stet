@@ -1,6 +1,10 @@
 // The rules of SPEC.md and NOTES.md, each as a claim about a run of real calls. The package's users
 // can't import this file.
+
+part proofs/savings
+
 import ./frame_state { Action, Agent }
+import ./internal/units { one_if }
 import ./vcache { Color, Counts, Frame, Geometry, Mapper, Offset, Page, Permission }
 
 pub type Call =
@@ -199,6 +203,27 @@ pub fn counts_around_second_read(
   (earlier, mapper.counts())
 }
 
+// The layer never cleans more than the eager one would. It makes any calls on a new machine.
+pub fn counts_after(geometry: Geometry, calls: [Call]) -> Counts {
+  claim result.flushes + result.purges <= result.eager_flushes
+  claim result.flushes_saved() >= 0
+
+  var mapper = Mapper.new(geometry)
+  proof total_starts_at_zero(mapper, geometry.frames)
+  for call in calls {
+    invariant mapper.geometry() == geometry and eager_aliases_are_current(mapper)
+    invariant mapper.counts().flushes_saved() >= total_put_off(mapper, geometry.frames)
+
+    spec before = mapper
+    use = observe(edit mapper, call)
+    proof call_is_paid_for(before, mapper, frame_of(before, call), use)
+    proof total_follows_frame(before, mapper, frame_of(before, call), geometry.frames)
+  }
+
+  proof total_is_not_negative(mapper, geometry.frames)
+  mapper.counts()
+}
+
 pub data Tally { calls: Int = 0, flushes: Int = 0, purges: Int = 0 }
 
 fn Tally.add(edit self, before: Counts, after: Counts) {
@@ -212,20 +237,25 @@ data Use { frame: Frame, agent: Agent, action: Action }
 
 // Makes a call, and returns its use of a frame, if it had one and wasn't refused.
 fn observe(edit mapper: Mapper, call: Call) -> Use? {
-  claim match result {
-    some(use) => mapper.has_prepared(old mapper, use.frame, use.agent, use.action)
-    none => mapper.has_same_memory(old mapper)
-  }
-
+  claim has_made(old mapper, mapper, result)
   claim every page: Page {
     if (old mapper).access(page) != :closed and mapper.is_current(page) {
       mapper.access(page) != :closed
     }
   }
 
+  claim is_metered(old mapper, mapper, frame_of(old mapper, call), result)
+
   use = intended_use(mapper, call)
   make(edit mapper, call) catch _ { return none }
   use
+}
+
+spec fn has_made(before: Mapper, after: Mapper, use: Use?) -> Bool {
+  match use {
+    some(made) => after.has_prepared(before, made.frame, made.agent, made.action)
+    none => after.has_same_memory(before)
+  }
 }
 
 fn intended_use(mapper: Mapper, call: Call) -> Use? {

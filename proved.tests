@@ -81,3 +81,9 @@ test "a second read is free after other readers, and isn't tried after a writer"
   expect after == Counts { ..before, eager_flushes: before.eager_flushes + 1 }
   expect counts_around_second_read(edit mapper, Page(1), [:write(Page(2), 0, [1])]) is none
 }
+
+test "the savings come back down to zero when a flush that was put off is made" {
+  calls = aliases + [Call.write(Page(5), 0, [7]), Call.unmap(Page(5))]
+  expect counts_after(geometry, calls).flushes_saved() == 1
+  expect counts_after(geometry, calls + [Call.device_read(frame, 0, 1)]).flushes_saved() == 0
+}
