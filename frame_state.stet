@@ -64,10 +64,8 @@ pub fn FrameState.prepare(edit self, agent: Agent, action: Action) -> Plan {
     @status(color) == next_status(before.status(color), agent == :processor(color), action)
   }
 
-  claim every color in 0..8 {
-    result.withdraws or not before.is_current(color) or @is_current(color)
-  }
-
+  claim result.withdraws
+    == any color in 0..8 { before.is_current(color) and not @is_current(color) }
   claim before.needs(result, agent, action)
 
   own = if agent is :processor(color) { bit_of(color) } else { 0 }
