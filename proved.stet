@@ -33,7 +33,6 @@ pub fn read_after(
 
   var mapper = Mapper.new(geometry), latest: u8 = 0, seen = [u8(0)]
   for call in calls {
-    invariant mapper.geometry() == geometry
     invariant mapper.is_coherent() and mapper.byte_at(frame, at) == latest
 
     if run(edit mapper, call, frame, at) is some(byte) { latest = byte }
@@ -107,7 +106,6 @@ pub fn cleanings_among_aligned(
   var has_missed_a_write = false
   var holder = Agent.device  // The color that alone has the latest write, or else memory.
   for call in calls {
-    invariant tally.flushes == 0 and tally.purges == 0
     invariant if mapper.dirty_color(frame) is some(dirty) { holder == :processor(dirty) }
     invariant has_missed_a_write or has_nothing_in_the_way(mapper, frame, color)
 
@@ -211,7 +209,8 @@ pub fn counts_after(geometry: Geometry, calls: [Call]) -> Counts {
   var mapper = Mapper.new(geometry)
   proof total_starts_at_zero(mapper, geometry.frames)
   for call in calls {
-    invariant mapper.geometry() == geometry and eager_aliases_are_current(mapper)
+    // This is why an access that costs the eager layer nothing costs this one nothing too.
+    invariant eager_aliases_are_current(mapper)
     invariant mapper.counts().flushes_saved() >= total_put_off(mapper, geometry.frames)
 
     spec before = mapper

@@ -117,10 +117,7 @@ proof fn cleaning_frees_a_color(before: Mapper, after: Mapper, use: Use) {
   is_freed = before.dirty_color(use.frame) is some(dirty) and use.agent != :processor(dirty)
   is_taken = use.agent is :processor(color) and before.status_of(use.frame, color) == :empty
   prove occupied_colors(after, use.frame) + one_if(is_freed)
-      == occupied_colors(before, use.frame) + one_if(is_taken) by {
-    unfold occupied_colors(before, use.frame)
-    unfold occupied_colors(after, use.frame)
-  }
+    == occupied_colors(before, use.frame) + one_if(is_taken)
 }
 
 proof fn total_follows_frame(before: Mapper, after: Mapper, frame: Frame, count: u32) {
