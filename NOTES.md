@@ -9,6 +9,8 @@
   the page table also takes a reverse map. README.md gives all the sizes.
 - **Can a device transfer overlap the processor's work?** Here it can't. The machine has one
   processor, and a transfer is over when its call returns.
+- **Does a reused frame have to be wiped in physical memory at once?** Here it doesn't, since that
+  would cost a flush. No call can see the old bytes, because a Mapper's machine is private.
 
 ## Rules that must always hold
 1. A read through any alias, or by a device, sees the latest write.

@@ -66,28 +66,54 @@ A write of a whole page needs none of the old bytes, so it purges another color'
 writes over its own stale ones. That's how `reuse` gets rid of the old owner's lines.
 
 The cache state is 2 bytes a frame. The reverse map, which finds the aliases to withdraw, adds 8
-bytes a frame and 16 a virtual page, beside that page's permission. The count of savings adds 4 a
-frame. With a million aliases of one frame, test/large_machine.stet has timed an access at about
+bytes a frame and 16 a virtual page, beside 2 for that page's permission. The count of savings adds
+4 a frame. With a million aliases of one frame, test/large_machine.stet has timed an access at about
 6 ns, a fault at 12 ns, and a write and an unaligned read, with their cleaning, at 100 ns.
 
 ## What's proved
-These hold on the invented machine, for every geometry and every sequence of a Mapper's calls.
+These hold on the invented machine, for every geometry and every sequence of a Mapper's calls. Those
+that take several calls are stated in proved.stet.
 - A read through any alias, or by a device, sees the latest write.
-- Once a frame has been read through one alias, reads and writes through its aliases of that color
-  cause no flush or purge, however they're mapped and unmapped in between. proved.stet states both
-  of these rules.
+- Aligned aliases never cause a flush or a purge between them, whatever else reads their frame or
+  uses other frames. After a device or another color writes to it, only their first use may clean.
 - `reuse` writes none of the old owner's dirty bytes to memory, and leaves none in the cache. The
   frame then reads as zeros, and has just the one alias.
-- A read or a write cleans nothing unless it faults. `map`, `unmap`, `protect` and `unmap_all` clean
-  nothing at all.
-- An access inside a page succeeds exactly when its mapping permits it, and a refused call leaves
-  the Mapper as it was.
+- Each read, write, transfer and `reuse` makes exactly the flushes and purges that are described
+  under "How it works", and leaves exactly those statuses. So a device's read of a clean frame
+  cleans nothing.
+- A read or a write cleans nothing unless it faults. It faults once if its page lacks the access,
+  and otherwise not at all. `map`, `unmap`, `protect` and `unmap_all` clean nothing.
+- An alias is closed only when it's unmapped, or its color becomes stale or empty. So one that has
+  read a clean frame can read it again with no fault, until it's unmapped or the frame is written.
+- `status` gives the status that the layer acts on, and a new alias costs no flush or purge at a
+  color that it calls clean or dirty.
+- Each call adds to the counts exactly its own faults, flushes and purges, and the flush that the
+  eager layer would have made, if any. The count of flushes saved is never negative.
+- An access inside a page succeeds exactly when its mapping permits it. A refused call, or an access
+  of no bytes, leaves the Mapper and the caller's buffer as they were.
 - Every call that changes a Mapper ends, and allocates nothing. None panics, unless a count passes
   2^56.
 
-## What's only tested
-Every call is compared with a machine that has no cache, over generated runs. Only those tests and
-the examples check that the savings are exact and never negative, which refusal a bad call gets,
-and that a fault leaves the aliases that don't conflict with it open.
+### Where the proofs stop
+- They're about a Mapper. The bare machine keeps none of these rules. `frame_state` is proved to
+  plan just what a use needs, but a kernel that uses it alone has to carry out each plan.
+- `reuse` hides the old owner's bytes from every call, but doesn't wipe them from physical memory at
+  once. To do that, follow it with a device's read, or use `unmap_all` and a device's write of the
+  whole frame. Unmapping a frame and mapping it again hides nothing.
+- Whether a cleaning is needed is judged by the statuses, which say what a color *may* hold. A color
+  is still flushed or purged if other frames have already evicted all of its lines.
+- The eager layer is a rule for counting, which NOTES.md gives. No such layer is run.
 
-The bare machine checks its pages, frames, colors and ranges at run time, and panics on a bad one.
+## What's only tested
+- Which refusal a bad call gets.
+- That an alias which faults on a read of a dirty color can then write with no second fault.
+- The sizes above, including the two bytes of cache state, as the toolchain reports them.
+- That an importer can't reach a Mapper's machine. The compiler refuses it, and
+  test/private_machine.sh checks that it still does.
+
+tests/model.tests also compares generated runs with a plain model. After each call, it checks the
+bytes read, the refusal, all four counts, and every mapping, status and page's access. Nothing
+checks the timings above.
+
+## What's checked at run time
+The bare machine checks its pages, frames, colors and ranges, and panics on a bad one.
