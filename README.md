@@ -85,6 +85,8 @@ that take several calls are stated in proved.stet.
   and otherwise not at all. `map`, `unmap`, `protect` and `unmap_all` clean nothing.
 - An alias is closed only when it's unmapped, or its color becomes stale or empty. So one that has
   read a clean frame can read it again with no fault, until it's unmapped or the frame is written.
+- A read never takes access from its own page. If it faults at a dirty color, the page can then
+  write with no second fault, provided that its mapping permits writing.
 - `status` gives the status that the layer acts on, and a new alias costs no flush or purge at a
   color that it calls clean or dirty.
 - Each call adds to the counts exactly its own faults, flushes and purges, and the flush that the
@@ -106,7 +108,6 @@ that take several calls are stated in proved.stet.
 
 ## What's only tested
 - Which refusal a bad call gets.
-- That an alias which faults on a read of a dirty color can then write with no second fault.
 - The sizes above, including the two bytes of cache state, as the toolchain reports them.
 - That an importer can't reach a Mapper's machine. The compiler refuses it, and
   test/private_machine.sh checks that it still does.
