@@ -26,6 +26,8 @@
 - A read or a write of no bytes is checked like any other, but it doesn't fault or clean anything.
 - A device can use any frame, mapped or not, whatever the permissions of its aliases.
 - A flush that's been put off counts as saved until it's made, so the count of savings can go down.
+- A page that the machine doesn't have is `no_such_page` to `map` and `reuse`, and `not_mapped` to
+  the calls that need a mapping.
 - A refused access isn't counted as a fault.
 - Unmapping a frame doesn't end its ownership, so its bytes are still there for its next alias. It
   changes owners by `reuse`, or by `unmap_all` and a device's write of the whole frame.

@@ -93,6 +93,8 @@ that take several calls are stated in proved.stet.
   eager layer would have made, if any. The count of flushes saved is never negative.
 - An access inside a page succeeds exactly when its mapping permits it. A refused call, or an access
   of no bytes, leaves the Mapper and the caller's buffer as they were.
+- A refusal names what's wrong with the call: its page or frame first, then the page's mapping, and
+  last its range.
 - Every call that changes a Mapper ends, and allocates nothing. None panics, unless a count passes
   2^56.
 
@@ -107,7 +109,6 @@ that take several calls are stated in proved.stet.
 - The eager layer is a rule for counting, which NOTES.md gives. No such layer is run.
 
 ## What's only tested
-- Which refusal a bad call gets.
 - The sizes above, including the two bytes of cache state, as the toolchain reports them.
 - That an importer can't reach a Mapper's machine. The compiler refuses it, and
   test/private_machine.sh checks that it still does.

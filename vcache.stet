@@ -139,6 +139,7 @@ pub fn Mapper.mapping(self, page: Page) -> Mapping? {
 // that's clean or dirty, so a kernel that's free to choose an address should choose one of those.
 pub fn Mapper.status(self, frame: Frame, color: Color) -> Status fails Refusal {
   claim succeeds == (Int(frame) < @geometry().frames)
+  claim succeeds or fails :no_such_frame
   claim if succeeds { result == @status_of(frame, color) }
 
   if not @has_frame(frame) { fail :no_such_frame }
@@ -157,6 +158,7 @@ pub fn Mapper.counts(self) -> Counts {
 // Makes a page an alias of a frame, whose bytes stay as they are.
 pub fn Mapper.map(edit self, page: Page, frame: Frame, permission: Permission) fails Refusal {
   claim succeeds == (@has_page(page) and @has_frame(frame) and (old self).mapping(page) is none)
+  claim if fails refusal { refusal == @reason_not_to_map(page, frame) }
   claim if fails { identical(self, old self) }
   claim terminates
   claim never allocates
@@ -176,6 +178,7 @@ pub fn Mapper.map(edit self, page: Page, frame: Frame, permission: Permission) f
 // Removes an alias. Its lines stay in the cache, where the next alias of its color can use them.
 pub fn Mapper.unmap(edit self, page: Page) fails Refusal {
   claim succeeds == ((old self).mapping(page) is not none)
+  claim succeeds or fails :not_mapped
   claim if fails { identical(self, old self) }
   claim terminates
   claim never allocates
@@ -200,6 +203,7 @@ pub fn Mapper.unmap(edit self, page: Page) fails Refusal {
 // or fill it for a new owner.
 pub fn Mapper.unmap_all(edit self, frame: Frame) fails Refusal {
   claim succeeds == @has_frame(frame)
+  claim succeeds or fails :no_such_frame
   claim if fails { identical(self, old self) }
   claim terminates
   claim never allocates
@@ -227,6 +231,7 @@ pub fn Mapper.unmap_all(edit self, frame: Frame) fails Refusal {
 pub fn Mapper.reuse(edit self, page: Page, frame: Frame) fails Refusal {
   claim succeeds
     == (@has_page(page) and @has_frame(frame) and (old self).mapping_unless(page, frame) is none)
+  claim if fails refusal { refusal == @reason_not_to_map(page, frame) }
   claim if fails { identical(self, old self) }
   claim terminates
   claim never allocates
@@ -272,6 +277,7 @@ pub fn Mapper.reuse(edit self, page: Page, frame: Frame) fails Refusal {
 
 pub fn Mapper.protect(edit self, page: Page, permission: Permission) fails Refusal {
   claim succeeds == ((old self).mapping(page) is not none)
+  claim succeeds or fails :not_mapped
   claim if fails { identical(self, old self) }
   claim terminates
   claim never allocates
@@ -298,6 +304,7 @@ pub fn Mapper.protect(edit self, page: Page, permission: Permission) fails Refus
 // Has the processor fill `out` from a page, starting at `offset`.
 pub fn Mapper.read(edit self, page: Page, offset: Int, edit out: [u8]) fails Refusal {
   claim succeeds == (@mapping(page) is not none and 0 <= offset and offset + out.size <= page_size)
+  claim succeeds or if @mapping(page) is none { fails :not_mapped } else { fails :outside_page }
   claim if fails or out.size == 0 { identical(self, old self) and out == old out }
   claim terminates
   claim never allocates
@@ -344,6 +351,14 @@ pub fn Mapper.write(edit self, page: Page, offset: Int, bytes: [u8]) fails Refus
     == (@mapping(page)?.permission == :read_write
       and 0 <= offset
       and offset + bytes.size <= page_size)
+  claim if fails refusal {
+    refusal == match @mapping(page)?.permission {
+      none => :not_mapped
+      some(:read_only) => :not_writable
+      some(:read_write) => :outside_page
+    }
+  }
+
   claim if fails or bytes.size == 0 { identical(self, old self) }
   claim terminates
   claim never allocates
@@ -390,6 +405,7 @@ pub fn Mapper.write(edit self, page: Page, offset: Int, bytes: [u8]) fails Refus
 // Has a device fill `out` from a frame, starting at `offset`. The frame needn't be mapped.
 pub fn Mapper.device_read(edit self, frame: Frame, offset: Int, edit out: [u8]) fails Refusal {
   claim succeeds == (@has_frame(frame) and 0 <= offset and offset + out.size <= page_size)
+  claim succeeds or if @has_frame(frame) { fails :outside_page } else { fails :no_such_frame }
   claim if fails or out.size == 0 { identical(self, old self) and out == old out }
   claim terminates
   claim never allocates
@@ -415,6 +431,7 @@ pub fn Mapper.device_read(edit self, frame: Frame, offset: Int, edit out: [u8]) 
 // Has a device write `bytes` to a frame, starting at `offset`, whatever its aliases' permissions.
 pub fn Mapper.device_write(edit self, frame: Frame, offset: Int, bytes: [u8]) fails Refusal {
   claim succeeds == (@has_frame(frame) and 0 <= offset and offset + bytes.size <= page_size)
+  claim succeeds or if @has_frame(frame) { fails :outside_page } else { fails :no_such_frame }
   claim if fails or bytes.size == 0 { identical(self, old self) }
   claim terminates
   claim never allocates
@@ -812,6 +829,12 @@ pub spec fn Mapper.has_remapped(self, before: Mapper, page: Page, mapping: Mappi
   every other: Page {
     @mapping(other) == if other == page { mapping } else { before.mapping(other) }
   }
+}
+
+// Why a page can't be mapped to a frame, given that it can't.
+pub spec fn Mapper.reason_not_to_map(self, page: Page, frame: Frame) -> Refusal {
+  if not @has_page(page) { return :no_such_page }
+  if @has_frame(frame) { :already_mapped } else { :no_such_frame }
 }
 
 // A page's mapping, unless that's of this frame.

@@ -119,6 +119,10 @@ test "a bad page, frame or range is refused" {
   expect mapper.write(first, 0, [1; page_size + 1]) fails :outside_page
 }
 
+test "each refusal has a message of its own" {
+  expect Set.of(Refusal.all.map(refusal => "{refusal}")).size == Refusal.all.size
+}
+
 test "a device reads the latest write, even one that follows an earlier transfer" {
   var mapper = aliased_mapper()
   for byte in [u8(1), 2] {
