@@ -4,7 +4,7 @@
 // The eager layer knows nothing of colors, so it lets one alias of a frame use the cache at a time.
 // It flushes that alias when anything else touches the frame, and when the alias is unmapped.
 
-import ./units { Frame, PackedPage, Page, no_page }
+import ./units { Frame, PackedPage, Page, increment, no_page }
 
 pub type EagerMeter {
   pub readonly cached_aliases: List<PackedPage>,
@@ -37,5 +37,5 @@ fn EagerMeter.switch_to(edit self, frame: Frame, alias: PackedPage) {
   require Int(frame) < @cached_aliases.size
 
   previous = replace(edit @cached_aliases[Int(frame)], alias)
-  if previous != no_page and previous != alias { @flushes += 1 }
+  if previous != no_page and previous != alias { increment(edit @flushes) }
 }

@@ -1,7 +1,7 @@
 // Physical memory behind a direct-mapped, write-back cache that's indexed by virtual address and
 // tagged by frame. Like the hardware that it stands for, it does nothing about aliases.
 
-import ./units { Color, ColorCount, Frame, Offset, fits_in_page, page_size }
+import ./units { Color, ColorCount, Frame, Offset, fits_in_page, increment, page_size }
 
 const line_size = 32
 const lines_per_page = page_size / line_size
@@ -139,7 +139,7 @@ pub fn Memory.flush(edit self, frame: Frame, color: Color) {
     if @cache[color][row].holds(frame) { @evict(color, row) }
   }
 
-  @flushes += 1
+  increment(edit @flushes)
 }
 
 // Removes a frame's lines from one color, and loses what was written to them.
@@ -154,7 +154,7 @@ pub fn Memory.purge(edit self, frame: Frame, color: Color) {
     if @cache[color][row].holds(frame) { @cache[color][row].state = :invalid }
   }
 
-  @purges += 1
+  increment(edit @purges)
 }
 
 // Brings a line into the cache, unless it's there already.

@@ -27,6 +27,9 @@ pub type ColorCount = Int where 1 <= it <= max_colors and it.is_power_of_two()
 // Whether `size` bytes that start at `offset` are all inside one page.
 pub fn fits_in_page(offset: Int, size: Size) -> Bool { 0 <= offset <= page_size - size }
 
+// Adds one to a count. Its overflow is the only panic that a Mapper's claims allow.
+pub fn increment(edit count: Size) { count += 1 }
+
 // Lets a claim count an event that may not have happened.
 pub spec fn one_if(condition: Bool) -> Int {
   if condition { 1 } else { 0 }
