@@ -28,6 +28,7 @@ pub fn read_after(
   at: Offset,
   alias: Page?,
 ) -> (u8, u8) {
+  claim make.calls.size == calls.size
   claim succeeds == (Int(frame) < geometry.frames)
   claim if succeeds { result.0 == result.1 }
 
@@ -100,6 +101,7 @@ pub fn cleanings_among_aligned(
   frame: Frame,
   color: Color,
 ) -> Tally {
+  claim make.calls.size == calls.size
   claim result.flushes == 0 and result.purges == 0
 
   var mapper = Mapper.new(geometry), tally = Tally {}
@@ -203,6 +205,7 @@ pub fn counts_around_second_read(
 
 // The layer never cleans more than the eager one would. It makes any calls on a new machine.
 pub fn counts_after(geometry: Geometry, calls: [Call]) -> Counts {
+  claim make.calls.size == calls.size
   claim result.flushes + result.purges <= result.eager_flushes
   claim result.flushes_saved() >= 0
 
