@@ -106,9 +106,11 @@ that take several calls are stated in proved.stet.
   whole frame. Unmapping a frame and mapping it again hides nothing.
 - Whether a cleaning is needed is judged by the statuses, which say what a color *may* hold. A color
   is still flushed or purged if other frames have already evicted all of its lines.
-- The eager layer is a rule for counting, which NOTES.md gives. No such layer is run.
+- To the proofs, the eager layer is only a rule for counting, which NOTES.md gives.
 
 ## What's only tested
+- That an eager layer, when it's run on the bare machine, reads the right bytes and makes just the
+  flushes that it's charged for.
 - The sizes above, including the two bytes of cache state, as the toolchain reports them.
 - That an importer can't reach a Mapper's machine. The compiler refuses it, and
   test/private_machine.sh checks that it still does.

@@ -1,8 +1,9 @@
-// Runs the layer beside a machine that has no cache, and a plain account of what each call should
-// cost. It checks the rules after every call.
+// Runs the layer beside a machine that has no cache, a plain account of what each call should cost,
+// and the eager layer that savings are counted against. It checks the rules after every call.
 
 import random
 import vcache { Counts, Frame, Geometry, Mapper, Mapping, Page, Permission, Refusal, Status }
+import ../machine { Entry, Machine }
 
 const pages = 18
 const frames = 3
@@ -46,9 +47,9 @@ type Model {
   colors: Int,
   mappings: Map<u32, Mapping> = Map(),
   memory: List<List<u8>> = List.filled(frames, List.filled(4096, u8(0))),
-  // The one alias of each frame that an eager layer would have in the cache.
+  // The eager layer's own machine, and the one alias of each frame that's open on it.
+  eager_machine: Machine,
   eager_aliases: Map<Frame, u32> = Map(),
-  eager_flushes: Int = 0,
   // The color through which each frame was last used, unless a device has used it since.
   last_colors: Map<Frame, Int> = Map(),
   // Whether the latest step was a transfer, or an access that wasn't aligned with the one before.
@@ -118,11 +119,28 @@ fn Model.unmap_all(edit self, frame: Frame) {
 fn Model.load(edit self, frame: Frame, alias: u32?, span: Span, edit buffer: [u8]) {
   @touch(frame, alias, span, writes: false)
   buffer[..span.size].copy_from(@memory[Int(frame)][span.offset..span.offset + span.size])
+  if span == :nothing { return }
+
+  var seen = List.filled(span.size, u8(0))
+  if alias is some(page) {
+    expect @eager_machine.load(Page(page), span.offset, edit seen) == :done
+  } else {
+    @eager_machine.device_read(frame, span.offset, edit seen)
+  }
+
+  expect seen == buffer[..span.size]
 }
 
 fn Model.store(edit self, frame: Frame, alias: u32?, span: Span, buffer: [u8]) {
   @touch(frame, alias, span, writes: true)
   @memory[Int(frame)][span.offset..span.offset + span.size].copy_from(buffer[..span.size])
+  if span == :nothing { return }
+
+  if alias is some(page) {
+    expect @eager_machine.store(Page(page), span.offset, buffer[..span.size]) == :done
+  } else {
+    @eager_machine.device_write(frame, span.offset, buffer[..span.size])
+  }
 }
 
 // With no alias, it's a device that touches the frame.
@@ -133,6 +151,7 @@ fn Model.touch(edit self, frame: Frame, alias: u32?, span: Span, writes: Bool) {
   if alias is some(page) {
     if @eager_aliases.get(frame) != page { @flush_eagerly(frame) }
     @eager_aliases[frame] = page
+    @eager_machine.set_entry(Page(page), Entry { frame, access: :writable })
     @may_clean = @last_colors.get(frame) != Int(page) % @colors
     @last_colors[frame] = Int(page) % @colors
   } else {
@@ -180,7 +199,9 @@ fn Model.status_at(self, page: u32) -> Status {
 }
 
 fn Model.flush_eagerly(edit self, frame: Frame) {
-  if @eager_aliases.swap_remove(frame) is not none { @eager_flushes += 1 }
+  page = @eager_aliases.swap_remove(frame) else return
+  @eager_machine.set_entry(Page(page), Entry { frame, access: :closed })
+  @eager_machine.flush(frame, Int(page) % @colors)
 }
 
 fn run(edit mapper: Mapper, step: Step, edit buffer: [u8]) {
@@ -219,14 +240,11 @@ fn expect_unchanged(mapper: Mapper, before: Mapper) {
 }
 
 fn expect_same_state(mapper: Mapper, model: Model) {
-  expect mapper.counts() == Counts {
-    faults: model.faults,
-    flushes: model.flushes,
-    purges: model.purges,
-    eager_flushes: model.eager_flushes,
-  }
+  eager_flushes = model.eager_machine.memory.flushes
+  expect mapper.counts()
+    == Counts { faults: model.faults, flushes: model.flushes, purges: model.purges, eager_flushes }
 
-  expect mapper.counts().flushes_saved() == model.eager_flushes - model.flushes - model.purges
+  expect mapper.counts().flushes_saved() == eager_flushes - model.flushes - model.purges
   for page in 0..=pages {
     expect mapper.mapping(Page(u32(page))) == model.mappings.get(u32(page))
     expect mapper.color_of(Page(u32(page))) == page % model.colors
@@ -245,7 +263,8 @@ fn expect_same_state(mapper: Mapper, model: Model) {
 }
 
 fn expect_agreement(geometry: Geometry, steps: [Step]) {
-  var mapper = Mapper.new(geometry), model = Model { colors: geometry.colors }, rng = random.new(1)
+  var mapper = Mapper.new(geometry), rng = random.new(1)
+  var model = Model { colors: geometry.colors, eager_machine: Machine.new(geometry) }
   for step in steps {
     before = copy mapper
     var actual = rng.bytes(4096)
