@@ -109,6 +109,7 @@ that take several calls are stated in proved.stet.
 - To the proofs, the eager layer is only a rule for counting, which NOTES.md gives.
 
 ## What's only tested
+- That a kernel which uses `frame_state` alone, and carries out each plan, reads the latest write.
 - That an eager layer, when it's run on the bare machine, reads the right bytes and makes just the
   flushes that it's charged for.
 - The sizes above, including the two bytes of cache state, as the toolchain reports them.
