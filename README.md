@@ -78,6 +78,7 @@ that take several calls are stated in proved.stet.
   uses other frames. After a device or another color writes to it, only their first use may clean.
 - `reuse` writes none of the old owner's dirty bytes to memory, and leaves none in the cache. The
   frame then reads as zeros, and has just the one alias.
+- After a transfer of at least one byte, physical memory has the latest bytes of that whole frame.
 - Each read, write, transfer and `reuse` makes exactly the flushes and purges that are described
   under "How it works", and leaves exactly those statuses. So a device's read of a clean frame
   cleans nothing.
@@ -102,8 +103,9 @@ that take several calls are stated in proved.stet.
 - They're about a Mapper. The bare machine keeps none of these rules. `frame_state` is proved to
   plan just what a use needs, but a kernel that uses it alone has to carry out each plan.
 - `reuse` hides the old owner's bytes from every call, but doesn't wipe them from physical memory at
-  once. To do that, follow it with a device's read, or use `unmap_all` and a device's write of the
-  whole frame. Unmapping a frame and mapping it again hides nothing.
+  once. To do that, follow it with a device's read of at least one byte, or use `unmap_all` and a
+  device's write of the whole frame. Either way, stale lines that no call can read may still hold
+  them. Unmapping a frame and mapping it again hides nothing.
 - Whether a cleaning is needed is judged by the statuses, which say what a color *may* hold. A color
   is still flushed or purged if other frames have already evicted all of its lines.
 - To the proofs, the eager layer is only a rule for counting, which NOTES.md gives.

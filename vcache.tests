@@ -229,6 +229,32 @@ test "a secret that reached memory can't be read once its frame is reused" {
   expect word == [0; 6]
 }
 
+test "a device's read of one byte wipes a reused frame in memory, but an empty read doesn't" {
+  var mapper = aliased_mapper(), nothing = List<u8>()
+  mapper.device_write(frame, 0, [7; page_size])
+  mapper.reuse(unused, frame)
+  mapper.device_read(frame, 0, edit nothing)
+  expect mapper.raw_memory() == [7; page_size]
+  expect mapper.device_peek() == 0
+  expect mapper.raw_memory() == zeros
+}
+
+test "a frame that changes hands without reuse keeps its new bytes, and the rest of its old ones" {
+  var mapper = aliased_mapper(), expected = [u8(7); page_size]
+  mapper.write(first, 0, expected)
+  mapper.unmap_all(frame)
+  if each(some(Page(8)), some(unused), none) is some(page) {
+    mapper.map(page, frame, :read_write)
+    mapper.write(page, 5, [1])
+  } else {
+    mapper.device_write(frame, 5, [1])
+  }
+
+  mapper.evict_everything()
+  expected[5] = 1
+  expect mapper.raw_memory() == expected
+}
+
 test "a frame that a device fills for its new owner survives eviction" {
   var mapper = aliased_mapper()
   mapper.write(first, 0, [7; page_size])
