@@ -68,7 +68,8 @@ writes over its own stale ones. That's how `reuse` gets rid of the old owner's l
 The cache state is 2 bytes a frame. The reverse map, which finds the aliases to withdraw, adds 8
 bytes a frame and 16 a virtual page, beside 2 for that page's permission. The count of savings adds
 4 a frame. With a million aliases of one frame, test/large_machine.stet has timed an access at about
-6 ns, a fault at 12 ns, and a write and an unaligned read, with their cleaning, at 100 ns.
+6 ns, a fault at 12 ns, and a write and an unaligned read, with their cleaning, at 100 ns. A fault
+takes longer for each open alias that it closes, so one that closed 900,000 of them took 2 ms.
 
 ## What's proved
 These hold on the invented machine, for every geometry and every sequence of a Mapper's calls. Those
@@ -120,7 +121,8 @@ that take several calls are stated in proved.stet.
 
 tests/model.tests also compares generated runs with a plain model. After each call, it checks the
 bytes read, the refusal, all four counts, and every mapping, status and page's access. Nothing
-checks the timings above.
+checks the timings above, but test/large_machine.stet fails if its calls on the million aliases take
+15 seconds, as they would if each searched them.
 
 ## What's checked at run time
 The bare machine checks its pages, frames, colors and ranges, and panics on a bad one.

@@ -9,15 +9,23 @@ const geometry = Geometry { pages, frames, colors: 8 }
 
 fn main() {
   var mapper = Mapper.new(geometry)
+  start = Clock.monotonic()
   crowd_one_frame(edit mapper)
+  if Clock.monotonic() - start > 15s { panic("calls get slower as a frame gains aliases") }
+
   use_every_frame(edit mapper)
   counts = mapper.counts()
   Console.print("{counts.flushes_saved()} of {counts.eager_flushes} flushes saved")
 }
 
-// This would take hours if a fault or an unmapping searched all of a frame's aliases.
+// This takes a fraction of a second, unless a fault or an unmapping searches a frame's aliases.
 fn crowd_one_frame(edit mapper: Mapper) {
   timed("map", pages, n => mapper.map(Page(n), Frame(0), :read_write))
+  timed(
+    "write, with a fault that cleans nothing",
+    pages / 8,
+    n => mapper.write(Page(n * 8), 0, n.le_bytes()),
+  )
   timed("write, and read through an aligned alias", pages, n => {
     mapper.write(Page(0), 0, n.le_bytes())
     check_word(edit mapper, Page(8), n)
@@ -30,6 +38,7 @@ fn crowd_one_frame(edit mapper: Mapper) {
     pages,
     n => check_word(edit mapper, Page(n), pages - 1),
   )
+  timed("write that closes every unaligned alias", 1, n => mapper.write(Page(0), 0, n.le_bytes()))
   timed("write, and read through an unaligned alias", pages - 1, n => {
     mapper.write(Page(n), 0, n.le_bytes())
     check_word(edit mapper, Page(n + 1), n)
