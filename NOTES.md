@@ -11,6 +11,13 @@
   processor, and a transfer is over when its call returns.
 - **Does a reused frame have to be wiped in physical memory at once?** Here it doesn't, since that
   would cost a flush. No call can see the old bytes, because a Mapper's machine is private.
+- **When is a frame "reused"?** Here it changes owners by `reuse`, or by `unmap_all` and a device's
+  write of the whole frame. Unmapping alone keeps its bytes for the next alias, so its dirty lines
+  may still be written back, though never over a later write. Dropping them at the last unmapping
+  would lose the data of a kernel that moves a mapping, or unmaps a frame before saving it.
+- **Is a cleaning "required" if the color's lines have all been evicted?** Here it's still made and
+  counted, since the state says only what a color may hold. Knowing more would take a report of each
+  eviction from the machine, and state for each line.
 
 ## Rules that must always hold
 1. A read through any alias, or by a device, sees the latest write.
@@ -29,6 +36,6 @@
 - A page that the machine doesn't have is `no_such_page` to `map` and `reuse`, and `not_mapped` to
   the calls that need a mapping.
 - A refused access isn't counted as a fault.
-- Unmapping a frame doesn't end its ownership, so its bytes are still there for its next alias. It
-  changes owners by `reuse`, or by `unmap_all` and a device's write of the whole frame.
+- `reuse` counts as one fault, since it writes its zeros through the new alias.
+- `Mapper.new` allocates all of the machine's memory, so a geometry that doesn't fit ends the program.
 - `status` says that a color the machine doesn't have is empty.
