@@ -37,5 +37,5 @@
   the calls that need a mapping.
 - A refused access isn't counted as a fault.
 - `reuse` counts as one fault, since it writes its zeros through the new alias.
-- `Mapper.new` allocates all of the machine's memory, so a geometry that doesn't fit ends the program.
+- `Mapper.new` allocates all of the machine's memory, so a geometry that doesn't fit is a panic.
 - `status` says that a color the machine doesn't have is empty.
