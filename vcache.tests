@@ -316,8 +316,16 @@ test "the cache state takes two bytes a frame" {
   expect bytes_per_frame_and_page(mapper => memory_size(mapper.states)) == (2, 0)
 }
 
-test "the whole layer adds 14 bytes a frame and 18 a page to its machine" {
+test "holds take two bytes a frame" {
+  expect bytes_per_frame_and_page(mapper => memory_size(mapper.transfers)) == (2, 0)
+}
+
+test "the table of transfers takes 12 KB on any machine" {
+  expect memory_size(TransferTable.new(0)).map(size => size / 1024) == 12
+}
+
+test "the whole layer adds 16 bytes a frame and 18 a page to its machine" {
   whole = bytes_per_frame_and_page(mapper => memory_size(mapper))
   bare = bytes_per_frame_and_page(mapper => memory_size(mapper.machine))
-  expect (whole.0 - bare.0, whole.1 - bare.1) == (14, 18)
+  expect (whole.0 - bare.0, whole.1 - bare.1) == (16, 18)
 }
