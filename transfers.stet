@@ -25,6 +25,24 @@ pub fn Mapper.begin_transfer(
   transfer
 }
 
+// Has the device fill `out` with the next bytes of an outbound transfer.
+pub fn Mapper.move_out(edit self, transfer: Transfer, edit out: [u8]) fails Refusal {
+  (frame, offset) = @take_piece(transfer, :outbound, out.size)
+  @machine.device_read(frame, offset, edit out)
+}
+
+// Has the device write `bytes` as the next bytes of an inbound transfer.
+pub fn Mapper.move_in(edit self, transfer: Transfer, bytes: [u8]) fails Refusal {
+  (frame, offset) = @take_piece(transfer, :inbound, bytes.size)
+  @machine.device_write(frame, offset, bytes)
+}
+
+// Ends a transfer whose bytes have all moved. Its handle is never good again.
+pub fn Mapper.finish_transfer(edit self, transfer: Transfer) fails Refusal {
+  if @bytes_left(transfer) > 0 { fail :unfinished }
+  @transfers.remove(transfer)
+}
+
 pub fn Mapper.bytes_left(self, transfer: Transfer) -> Size fails Refusal {
   progress = @transfers.progress(transfer) else fail :no_such_transfer
   progress.bytes_left()
@@ -34,4 +52,19 @@ pub fn Mapper.bytes_left(self, transfer: Transfer) -> Size fails Refusal {
 pub fn Mapper.hold(self, frame: Frame) -> Hold fails Refusal {
   if not @has_frame(frame) { fail :no_such_frame }
   @transfers.hold(frame)
+}
+
+// Counts a transfer's next `size` bytes as moved, and returns their frame and offset.
+fn Mapper.take_piece(
+  edit self,
+  transfer: Transfer,
+  direction: Direction,
+  size: Size,
+) -> (Frame, Int) fails Refusal {
+  progress = @transfers.progress(transfer) else fail :no_such_transfer
+  if progress.direction != direction { fail :wrong_direction }
+  if size > progress.bytes_left() { fail :past_end }
+
+  @transfers.advance(transfer, size)
+  (progress.frame, progress.next)
 }

@@ -22,6 +22,12 @@ fn device_bytes(edit mapper: Mapper, offset: Int, size: Size) -> List<u8> {
   out
 }
 
+fn moved_bytes(edit mapper: Mapper, transfer: Transfer, size: Size) -> List<u8> {
+  var out = List.filled(size, u8('?'))
+  mapper.move_out(transfer, edit out)
+  out
+}
+
 // Returns the faults, flushes, purges and flushes saved.
 fn totals(mapper: Mapper) -> (Int, Int, Int, Int) {
   counts = mapper.counts()
@@ -73,4 +79,151 @@ test "changing a held frame's mappings neither ends the hold nor opens a page fo
   expect mapper.access(Page(8)) == :readable
   expect mapper.write(Page(8), 0, "x") fails :busy
   expect mapper.hold(frame) == :held(:outbound, 1) and mapper.bytes_left(transfer) == 5
+}
+
+test "a frame that's being saved can be read, but not written until the transfer is finished" {
+  var mapper = aliased_mapper()
+  mapper.write(Page(0), 0, "hello")
+  transfer = mapper.begin_transfer(frame, 0, 5, :outbound)
+  expect totals(mapper) == (1, 1, 0, 0)
+  expect moved_bytes(edit mapper, transfer, 2) == "he"
+  expect mapper.bytes_left(transfer) == 3
+
+  expect read_bytes(edit mapper, Page(1), 0, 5) == "hello"
+  expect mapper.access(Page(1)) == :readable
+  expect mapper.write(Page(0), 0, "x") fails :busy
+  expect mapper.write(Page(1), 100, "x") fails :busy
+  expect mapper.finish_transfer(transfer) fails :unfinished
+
+  expect moved_bytes(edit mapper, transfer, 3) == "llo"
+  expect mapper.write(Page(0), 0, "x") fails :busy
+  mapper.finish_transfer(transfer)
+  expect totals(mapper) == (2, 1, 0, 0)
+
+  mapper.write(Page(0), 0, "J")
+  expect read_bytes(edit mapper, Page(1), 0, 5) == "Jello"
+  expect totals(mapper) == (4, 2, 1, 0)
+}
+
+test "filling a part of a frame keeps the rest, and holds all of it" {
+  var mapper = aliased_mapper()
+  mapper.write(Page(0), 0, "hello")
+  expect read_bytes(edit mapper, Page(1), 0, 5) == "hello"
+  transfer = mapper.begin_transfer(frame, 1, 2, :inbound)
+  expect totals(mapper) == (2, 1, 0, 1)
+  expect mapper.status(frame, 0) == :empty and mapper.status(frame, 1) == :stale
+  expect mapper.access(Page(1)) == :closed
+  expect read_bytes(edit mapper, Page(1), 4000, 1) fails :busy
+  expect device_bytes(edit mapper, 4000, 1) fails :busy
+
+  mapper.move_in(transfer, "E")
+  mapper.move_in(transfer, "L")
+  mapper.finish_transfer(transfer)
+  expect totals(mapper) == (2, 1, 0, 1)
+  expect read_bytes(edit mapper, Page(1), 0, 5) == "hELlo"
+  expect totals(mapper) == (3, 1, 1, 0)
+}
+
+test "filling a whole frame in pieces drops its dirty lines" {
+  var mapper = aliased_mapper()
+  mapper.write(Page(0), 0, "hello")
+  transfer = mapper.begin_transfer(frame, 0, 4096, :inbound)
+  expect totals(mapper) == (1, 0, 1, 0)
+  for _ in 0..8 { mapper.move_in(transfer, [7; 512]) }
+  mapper.finish_transfer(transfer)
+  expect read_bytes(edit mapper, Page(4), 0, 4096) == [7; 4096]
+  expect totals(mapper) == (2, 0, 1, 0)
+}
+
+test "two sectors of a frame are filled at once, and it's held until both are finished" {
+  var mapper = aliased_mapper()
+  first = mapper.begin_transfer(frame, 0, 512, :inbound)
+  second = mapper.begin_transfer(frame, 512, 512, :inbound)
+  expect mapper.hold(frame) == :held(:inbound, 2)
+  expect mapper.begin_transfer(frame, 1023, 2, :inbound) fails :busy
+  expect mapper.device_write(frame, 0, [9; 4096]) fails :busy
+  expect mapper.begin_transfer(frame, 2048, 1, :outbound) fails :busy
+  mapper.device_write(frame, 1024, [9])
+
+  mapper.move_in(second, [2; 512])
+  mapper.finish_transfer(second)
+  expect read_bytes(edit mapper, Page(0), 512, 1) fails :busy
+
+  mapper.move_in(first, [1; 512])
+  mapper.finish_transfer(first)
+  expect mapper.hold(frame) == :free
+  expect read_bytes(edit mapper, Page(0), 511, 2) == [1, 2]
+  expect totals(mapper) == (1, 0, 0, 0)
+}
+
+test "a frame whose owner has left isn't reused until it has been saved" {
+  var mapper = aliased_mapper()
+  mapper.write(Page(0), 0, "hello")
+  transfer = mapper.begin_transfer(frame, 0, 5, :outbound)
+  mapper.unmap_all(frame)
+  expect mapper.reuse(Page(2), frame) fails :busy
+  expect mapper.mapping(Page(2)) is none
+
+  expect moved_bytes(edit mapper, transfer, 5) == "hello"
+  mapper.finish_transfer(transfer)
+  mapper.reuse(Page(2), frame)
+  expect read_bytes(edit mapper, Page(2), 0, 4096) == [0; 4096]
+  expect totals(mapper) == (2, 1, 0, 0)
+}
+
+test "a late interrupt can't use its finished transfer's handle on the next one" {
+  var mapper = aliased_mapper(), buffer = [u8(8), 9]
+  first = mapper.begin_transfer(frame, 0, 1, :inbound)
+  mapper.move_in(first, "a")
+  mapper.finish_transfer(first)
+
+  second = mapper.begin_transfer(frame, 0, 1, :inbound)
+  expect mapper.move_in(first, "x") fails :no_such_transfer
+  expect mapper.move_out(first, edit buffer) fails :no_such_transfer
+  expect mapper.finish_transfer(first) fails :no_such_transfer
+  expect mapper.bytes_left(first) fails :no_such_transfer
+  expect mapper.move_out(second, edit buffer) fails :wrong_direction
+  expect buffer == [8, 9]
+  expect mapper.move_in(second, "bc") fails :past_end
+  expect mapper.bytes_left(second) == 1
+
+  mapper.move_in(second, "b")
+  mapper.finish_transfer(second)
+  expect read_bytes(edit mapper, Page(0), 0, 1) == "b"
+}
+
+test "256 transfers can be unfinished, and instant ones don't count" {
+  var mapper = aliased_mapper(), handles = List<Transfer>()
+  for _ in 0..256 { handles.push(mapper.begin_transfer(frame, 0, 1, :outbound)) }
+  expect mapper.hold(frame) == :held(:outbound, 256)
+  expect mapper.begin_transfer(Frame(1), 0, 1, :outbound) fails :too_many_transfers
+  expect mapper.begin_transfer(frame, 0, 1, :inbound) fails :busy
+  expect device_bytes(edit mapper, 0, 1) == [0]
+
+  transfer = handles[each(0, 100, 255)]
+  expect moved_bytes(edit mapper, transfer, 1) == [0]
+  mapper.finish_transfer(transfer)
+  expect mapper.begin_transfer(Frame(1), 0, 1, :outbound) != transfer
+}
+
+test "one transfer too many keeps the dirty lines that it would have dropped" {
+  var mapper = aliased_mapper()
+  mapper.write(Page(0), 0, "hello")
+  for _ in 0..256 { _ = mapper.begin_transfer(Frame(1), 0, 1, :outbound) }
+  expect mapper.begin_transfer(frame, 0, page_size, :inbound) fails :too_many_transfers
+  expect read_bytes(edit mapper, Page(0), 0, 5) == "hello"
+  expect totals(mapper) == (1, 0, 0, 0)
+}
+
+test "an old owner's bytes stay hidden when a transfer drops the zeros that covered them" {
+  var mapper = aliased_mapper()
+  mapper.device_write(frame, 4000, "secret")
+  mapper.reuse(Page(2), frame)
+  transfer = mapper.begin_transfer(frame, 0, page_size, :inbound)
+  mapper.move_in(transfer, [7; 4000])
+  expect mapper.finish_transfer(transfer) fails :unfinished
+  expect read_bytes(edit mapper, Page(2), 4000, 6) fails :busy
+  expect device_bytes(edit mapper, 4000, 6) fails :busy
+  expect mapper.begin_transfer(frame, 4000, 6, :outbound) fails :busy
+  expect moved_bytes(edit mapper, transfer, 6) fails :wrong_direction
 }
