@@ -2,7 +2,9 @@
 // and the eager layer that savings are counted against. It checks the rules after every call.
 
 import random
-import vcache { Counts, Frame, Geometry, Mapper, Mapping, Page, Permission, Refusal, Status }
+import vcache {
+  Counts, Direction, Frame, Geometry, Mapper, Mapping, Page, Permission, Refusal, Status, Transfer,
+}
 import ../machine { Entry, Machine }
 
 const pages = 18
@@ -24,6 +26,12 @@ table Span     | offset: Int | size: Size {
   past_the_end | 4095        | 2
 }
 
+// Chooses a transfer. The unfinished ones come first, and then the finished ones, newest first.
+type Pick = u8 where it < 4
+
+// How many of a transfer's remaining bytes to move.
+type Piece = nothing | one_byte | half | rest | too_many
+
 type Step =
   | map(PageNumber, FrameNumber, Permission)
   | unmap(PageNumber)
@@ -34,6 +42,29 @@ type Step =
   | write(PageNumber, Span)
   | device_read(FrameNumber, Span)
   | device_write(FrameNumber, Span)
+  | begin(FrameNumber, Span, Direction)
+  | move(Pick, Direction, Piece)
+  | finish(Pick)
+
+// A transfer that has begun.
+type Job {
+  frame: Frame,
+  span: Span,
+  direction: Direction,
+  moved: Int = 0,
+  is_finished: Bool = false,
+}
+
+fn Job.size_of(self, piece: Piece) -> Int {
+  left = @span.size - @moved
+  match piece {
+    :nothing => 0
+    :one_byte => 1
+    :half => left / 2
+    :rest => left
+    :too_many => left + 1
+  }
+}
 
 // Who has which version of one frame. Each write makes a new version.
 type History { latest: Int = 0, in_memory: Int = 0, at_color: Map<Int, Int> = Map() }
@@ -57,6 +88,7 @@ type Model {
   histories: List<History> = List.filled(frames, History {}),
   // What each page can do without a fault, if anything.
   open: Map<u32, Permission> = Map(),
+  jobs: List<Job> = [],
   faults: Int = 0,
   flushes: Int = 0,
   purges: Int = 0,
@@ -82,6 +114,7 @@ fn Model.run(edit self, step: Step, edit buffer: [u8]) {
       if page >= pages { fail Refusal.no_such_page }
       frame = existing(number)
       if @mappings.get(page) is some(other) and other.frame != frame { fail Refusal.already_mapped }
+      if not @holders(frame).is_empty() { fail Refusal.busy }
       @unmap_all(frame)
       @mappings[page] = Mapping { frame, permission: :read_write }
       @store(frame, page, :whole_page, [0; 4096])
@@ -93,6 +126,49 @@ fn Model.run(edit self, step: Step, edit buffer: [u8]) {
     }
     :device_read(frame, span) => @load(existing(frame), none, span, edit buffer)
     :device_write(frame, span) => @store(existing(frame), none, span, buffer)
+    :begin(number, span, direction) => {
+      frame = existing(number)
+      if span == :nothing { fail Refusal.no_bytes }
+      @check(frame, none, span, writes: direction == :inbound)
+      if @jobs.count(job => not job.is_finished) == 256 { fail Refusal.too_many_transfers }
+      @touch(frame, none, span, writes: direction == :inbound)
+      @jobs.push(Job { frame, span, direction })
+    }
+    :move(pick, direction, piece) => @move(@picked(pick), direction, piece, edit buffer)
+    :finish(pick) => {
+      edit job = @jobs[@picked(pick)]
+      if job.is_finished { fail Refusal.no_such_transfer }
+      if job.moved < job.span.size { fail Refusal.unfinished }
+      job.is_finished = true
+    }
+  }
+}
+
+// Returns a transfer's position among all that have begun.
+fn Model.picked(self, pick: Pick) -> Int {
+  var numbers = List.filled_by(@jobs.size, number => number)
+  numbers.sort_by(number => (@jobs[number].is_finished, -number))
+  numbers.get(pick) else fail Refusal.no_such_transfer
+}
+
+fn Model.holders(self, frame: Frame) -> List<Job> {
+  @jobs.filter(job => job.frame == frame and not job.is_finished)
+}
+
+fn Model.move(edit self, number: Int, direction: Direction, piece: Piece, edit buffer: [u8]) {
+  job = @jobs[number]
+  (start, size) = (job.span.offset + job.moved, job.size_of(piece))
+  if job.is_finished { fail Refusal.no_such_transfer }
+  if job.direction != direction { fail Refusal.wrong_direction }
+  if job.moved + size > job.span.size { fail Refusal.past_end }
+
+  @jobs[number].moved += size
+  if direction == :outbound {
+    @eager_machine.device_read(job.frame, start, edit buffer[..size])
+    expect buffer[..size] == @memory[Int(job.frame)][start..start + size]
+  } else {
+    @eager_machine.device_write(job.frame, start, buffer[..size])
+    @memory[Int(job.frame)][start..start + size].copy_from(buffer[..size])
   }
 }
 
@@ -143,9 +219,30 @@ fn Model.store(edit self, frame: Frame, alias: u32?, span: Span, buffer: [u8]) {
   }
 }
 
+// Refuses a use that's outside its frame, or that any unfinished transfer rules out.
+fn Model.check(self, frame: Frame, alias: u32?, span: Span, writes: Bool) {
+  if span == :past_the_end { fail Refusal.outside_page }
+  for job in @holders(frame) {
+    is_allowed = match job.direction {
+      :outbound => not writes
+      :inbound => writes and alias is none and not share_a_byte(span, job.span)
+    }
+
+    if not is_allowed { fail Refusal.busy }
+  }
+}
+
+fn share_a_byte(a: Span, b: Span) -> Bool {
+  for at in a.offset..a.offset + a.size {
+    if b.offset <= at < b.offset + b.size { return true }
+  }
+
+  false
+}
+
 // With no alias, it's a device that touches the frame.
 fn Model.touch(edit self, frame: Frame, alias: u32?, span: Span, writes: Bool) {
-  if span == :past_the_end { fail Refusal.outside_page }
+  @check(frame, alias, span, writes)
   if span == :nothing { return }
 
   if alias is some(page) {
@@ -204,7 +301,14 @@ fn Model.flush_eagerly(edit self, frame: Frame) {
   @eager_machine.flush(frame, Int(page) % @colors)
 }
 
-fn run(edit mapper: Mapper, step: Step, edit buffer: [u8]) {
+// The model only says which transfer a step picks, and how large its piece is.
+fn run(
+  edit mapper: Mapper,
+  edit handles: List<Transfer>,
+  model: Model,
+  step: Step,
+  edit buffer: [u8],
+) {
   match step {
     :map(page, frame, permission) => mapper.map(Page(page), Frame(frame), permission)
     :unmap(page) => mapper.unmap(Page(page))
@@ -217,6 +321,17 @@ fn run(edit mapper: Mapper, step: Step, edit buffer: [u8]) {
       mapper.device_read(Frame(frame), span.offset, edit buffer[..span.size])
     :device_write(frame, span) =>
       mapper.device_write(Frame(frame), span.offset, buffer[..span.size])
+    :begin(frame, span, direction) =>
+      handles.push(mapper.begin_transfer(Frame(frame), span.offset, span.size, direction))
+    :move(pick, direction, piece) => {
+      number = model.picked(pick)
+      size = model.jobs[number].size_of(piece)
+      match direction {
+        :outbound => mapper.move_out(handles[number], edit buffer[..size])
+        :inbound => mapper.move_in(handles[number], buffer[..size])
+      }
+    }
+    :finish(pick) => mapper.finish_transfer(handles[model.picked(pick)])
   }
 }
 
@@ -262,23 +377,50 @@ fn expect_same_state(mapper: Mapper, model: Model) {
   }
 }
 
+fn expect_same_transfers(mapper: Mapper, handles: [Transfer], model: Model) {
+  for number, job in model.jobs {
+    if job.is_finished {
+      expect mapper.bytes_left(handles[number]) fails :no_such_transfer
+    } else {
+      expect mapper.bytes_left(handles[number]) == job.size_of(:rest)
+    }
+  }
+
+  for number in 0..frames {
+    holders = model.holders(Frame(u32(number)))
+    expect mapper.hold(Frame(u32(number))) == match holders.first() {
+      some(job) => :held(job.direction, holders.size)
+      none => :free
+    }
+  }
+
+  for page, mapping in model.mappings {
+    if mapper.hold(mapping.frame) is :held(direction, _) {
+      access = mapper.access(Page(page))
+      expect access == :closed or (access == :readable and direction == :outbound)
+    }
+  }
+}
+
 fn expect_agreement(geometry: Geometry, steps: [Step]) {
-  var mapper = Mapper.new(geometry), rng = random.new(1)
+  var mapper = Mapper.new(geometry), handles = List<Transfer>(), rng = random.new(1)
   var model = Model { colors: geometry.colors, eager_machine: Machine.new(geometry) }
   for step in steps {
     before = copy mapper
-    var actual = rng.bytes(4096)
+    var actual = rng.bytes(4097)
     var expected = copy actual
-    refusal = refusal_of(() => run(edit mapper, step, edit actual))
+    refusal = refusal_of(() => run(edit mapper, edit handles, model, step, edit actual))
     expect refusal == refusal_of(() => model.run(step, edit expected))
     expect actual == expected
     expect_same_state(mapper, model)
+    expect_same_transfers(mapper, handles, model)
     if refusal is not none { expect_unchanged(mapper, before) }
 
     (earlier, counts) = (before.counts(), mapper.counts())
     if counts.flushes + counts.purges != earlier.flushes + earlier.purges {
       expect model.may_clean
-      expect counts.faults > earlier.faults or step is :device_read(_, _) | :device_write(_, _)
+      expect counts.faults > earlier.faults
+        or step is :device_read(_, _) | :device_write(_, _) | :begin(_, _, _)
     }
 
     expect counts.faults <= earlier.faults + 1
@@ -315,5 +457,26 @@ fn random_step(edit rng: random.Rng) -> Step {
 test "long runs agree with a machine that has no cache" {
   var rng = random.new(each(0..3)), steps = List<Step>()
   for _ in 0..4000 { steps.push(random_step(edit rng)) }
+  expect_agreement(each_geometry(), steps)
+}
+
+// These finish often enough that a frame is free about as often as it's held.
+fn random_transfer_step(edit rng: random.Rng) -> Step {
+  pick: Pick = if rng.chance(0.6) { 0 } else { u8(rng.below(4)) }
+  direction = Direction.all[rng.below(2)]
+  match rng.below(10) {
+    0..=1 => :begin(u32(rng.below(frames + 1)), Span.all[rng.below(Span.all.size)], direction)
+    2..=4 => :move(pick, direction, Piece.all[rng.below(Piece.all.size)])
+    5..=6 => :move(pick, direction, :rest)
+    else => :finish(pick)
+  }
+}
+
+test "long runs agree while several devices move their bytes among the other calls" {
+  var rng = random.new(each(0..3)), steps = List<Step>()
+  for _ in 0..4000 {
+    steps.push(if rng.chance(0.5) { random_transfer_step(edit rng) } else { random_step(edit rng) })
+  }
+
   expect_agreement(each_geometry(), steps)
 }
