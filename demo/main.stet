@@ -1,9 +1,11 @@
-// Shows the hazard on the bare machine, and then follows one frame through a small kernel's day.
-import vcache { Frame, Geometry, Mapper, Page }
+// Shows the hazard on the bare machine, and then follows one frame through a small kernel's day,
+// and through a long read from a disk.
+import vcache { Frame, Geometry, Mapper, Page, Refusal, page_size }
 import ../machine { Entry, Machine }
 
 const geometry = Geometry { pages: 64, frames: 8, colors: 4 }
 const frame = Frame(3)
+const sector_size = 512
 
 // With four colors, the editor's and the viewer's pages land on the same cache positions.
 const editor = Page(16)
@@ -37,6 +39,35 @@ fn main() {
   mapper.reuse(newcomer, frame)
   mapper.read(newcomer, 0, edit word)
   report(mapper, "the frame's next owner reads", word)
+
+  show_a_long_transfer(edit mapper)
+}
+
+fn show_a_long_transfer(edit mapper: Mapper) {
+  Console.print("\nWhile a disk fills the frame, a sector at a time:")
+  var word = [u8(0); 5]
+  sector = "paged".pad_end(sector_size)
+  transfer = mapper.begin_transfer(frame, 0, page_size, :inbound)
+  for _ in 0..3 { mapper.move_in(transfer, sector) }
+  Console.print("  after three sectors, {mapper.bytes_left(transfer)} bytes are left")
+
+  attempt("a read", () => mapper.read(newcomer, 0, edit word))
+  attempt("reuse", () => mapper.reuse(editor, frame))
+  attempt("finishing", () => mapper.finish_transfer(transfer))
+
+  while mapper.bytes_left(transfer) > 0 { mapper.move_in(transfer, sector) }
+  mapper.finish_transfer(transfer)
+  mapper.read(newcomer, 0, edit word)
+  report(mapper, "at the end, its owner reads", word)
+}
+
+fn attempt(name: Str, call: fn() fails Refusal) {
+  call() catch refusal {
+    Console.print("  {name} is refused: {refusal}")
+    return
+  }
+
+  Console.print("  {name} succeeds")
 }
 
 fn show_the_hazard() {

@@ -14,5 +14,12 @@ test "the demo shows the hazard, and then the layer preventing it" {
       after a packet, an alias reads 'reply'  flushes 2, purges 1, saved 1
       the frame's next owner reads   '.....'  flushes 2, purges 2, saved 2
 
+    While a disk fills the frame, a sector at a time:
+      after three sectors, 2560 bytes are left
+      a read is refused: an unfinished transfer holds the frame
+      reuse is refused: an unfinished transfer holds the frame
+      finishing is refused: the transfer still has bytes to move
+      at the end, its owner reads    'paged'  flushes 2, purges 3, saved 2
+
     """
 }
