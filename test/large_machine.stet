@@ -1,7 +1,7 @@
 // Runs a large machine through the layer, checks what each read sees, and prints the time taken. It
 // has all the pages of a 32-bit address space, and 256 MB of memory.
 import random
-import vcache { Frame, Geometry, Mapper, Page }
+import vcache { Frame, Geometry, Mapper, Page, Transfer, max_transfers }
 
 const pages = 1 << 20
 const frames = 1 << 16
@@ -14,6 +14,10 @@ fn main() {
   if Clock.monotonic() - start > 15s { panic("calls get slower as a frame gains aliases") }
 
   use_every_frame(edit mapper)
+  transfers_start = Clock.monotonic()
+  keep_every_transfer_going(edit mapper)
+  if Clock.monotonic() - transfers_start > 15s { panic("transfers are slow on a large machine") }
+
   counts = mapper.counts()
   Console.print("{counts.flushes_saved()} of {counts.eager_flushes} flushes saved")
 }
@@ -74,6 +78,45 @@ fn use_every_frame(edit mapper: Mapper) {
       else => check_word(edit mapper, Page(page), words[frame])
     }
   })
+}
+
+// This takes about a second, unless a transfer's calls search the frames or the pages.
+fn keep_every_transfer_going(edit mapper: Mapper) {
+  // The table is all but full, and each new range has to be compared with all of these.
+  crowded = Frame(frames - 1)
+  var waiting = List<Transfer>()
+  for n in 1..max_transfers {
+    waiting.push(mapper.begin_transfer(crowded, 4 * n, 4, :inbound))
+  }
+
+  timed("transfer, with 255 others of its frame", pages, n => fill_word(edit mapper, crowded, n))
+  timed("transfer, and read through an alias", frames - 1, n => {
+    fill_word(edit mapper, Frame(n), n)
+    check_word(edit mapper, Page(n), n)
+  })
+
+  for transfer in waiting {
+    mapper.move_in(transfer, "done")
+    mapper.finish_transfer(transfer)
+  }
+
+  check_device_word(edit mapper, crowded, pages - 1)
+  timed("transfer of a whole frame in eight pieces", frames - 1, n => {
+    var sector = [u8(0); 512]
+    transfer = mapper.begin_transfer(Frame(n), 0, 4096, :outbound)
+    mapper.move_out(transfer, edit sector)
+    if sector[..4] != n.le_bytes() { panic("a transfer missed the latest write") }
+    for _ in 1..8 { mapper.move_out(transfer, edit sector) }
+    mapper.finish_transfer(transfer)
+  })
+
+  timed("transfer, with no others", pages, n => fill_word(edit mapper, crowded, n))
+}
+
+fn fill_word(edit mapper: Mapper, frame: Frame, word: u32) {
+  transfer = mapper.begin_transfer(frame, 0, 4, :inbound)
+  mapper.move_in(transfer, word.le_bytes())
+  mapper.finish_transfer(transfer)
 }
 
 fn check_word(edit mapper: Mapper, page: Page, expected: u32) {
