@@ -156,7 +156,8 @@ pub fn cleanings_at_advised_color(edit mapper: Mapper, page: Page, frame: Frame)
   claim if succeeds and result is some(tally) { tally.flushes == 0 and tally.purges == 0 }
   claim if Int(page) < mapper.geometry().pages
       and Int(frame) < mapper.geometry().frames
-      and (old mapper).mapping(page) is none {
+      and (old mapper).mapping(page) is none
+      and not (old mapper).is_held(frame) {
     succeeds
   }
 
@@ -188,7 +189,8 @@ pub fn counts_around_second_read(
   page: Page,
   calls: [Call],
 ) -> (Counts, Counts)? {
-  claim succeeds == ((old mapper).mapping(page) is not none)
+  claim succeeds
+    == old (mapper.mapping(page) is some(target) and mapper.holders(target.frame, :inbound) == 0)
   claim if succeeds and result is some((before, after)) {
     after.faults == before.faults
       and after.flushes == before.flushes

@@ -11,6 +11,29 @@ pub fn Mapper.begin_transfer(
   length: Int,
   direction: Direction,
 ) -> Transfer fails Refusal {
+  spec reason = (old self).reason_not_to_begin(frame, direction, offset, length)
+  spec action = device_action(direction, length)
+
+  claim succeeds == (reason is none)
+  claim if fails refusal { reason == refusal }
+  claim if fails { identical(self, old self) }
+  claim terminates
+  claim never panics except [increment]
+  claim never allocates
+  claim @has_same_mappings(old self)
+  claim @faults_since(old self) == 0 and @has_kept_access(old self, apart_from: none)
+  claim if succeeds and (old self).is_coherent() { @has_kept_bytes(old self, frame, action) }
+  claim if succeeds {
+    @has_prepared(old self, frame, :device, action)
+      and @has_metered(old self, frame, none)
+      and @is_in_memory(frame)
+  }
+
+  claim if succeeds {
+    begun = Progress { frame, direction, start: offset, next: offset, end: offset + length }
+    @transfers.has_added(old @transfers, result, begun)
+  }
+
   if not @has_frame(frame) { fail :no_such_frame }
   size = Size.of(length) else fail :outside_page
   if not fits_in_page(offset, size) { fail :outside_page }
@@ -27,30 +50,91 @@ pub fn Mapper.begin_transfer(
 
 // Has the device fill `out` with the next bytes of an outbound transfer.
 pub fn Mapper.move_out(edit self, transfer: Transfer, edit out: [u8]) fails Refusal {
+  spec reason = (old self).reason_not_to_move(transfer, :outbound, out.size)
+
+  claim succeeds == (reason is none)
+  claim if fails refusal { reason == refusal }
+  claim if fails { identical(self, old self) and out == old out }
+  claim terminates
+  claim never panics
+  claim never allocates
+  claim @has_same_cache_state(old self) and @has_same_memory(old self)
+  claim if succeeds { @transfers.has_advanced(old @transfers, transfer, out.size) }
+  claim if succeeds and (old self).progress(transfer) is some(earlier) {
+    @holds(earlier.frame, earlier.next, out)
+  }
+
   (frame, offset) = @take_piece(transfer, :outbound, out.size)
   @machine.device_read(frame, offset, edit out)
 }
 
 // Has the device write `bytes` as the next bytes of an inbound transfer.
 pub fn Mapper.move_in(edit self, transfer: Transfer, bytes: [u8]) fails Refusal {
+  spec reason = (old self).reason_not_to_move(transfer, :inbound, bytes.size)
+
+  claim succeeds == (reason is none)
+  claim if fails refusal { reason == refusal }
+  claim if fails { identical(self, old self) }
+  claim terminates
+  claim never panics
+  claim never allocates
+  claim @has_same_cache_state(old self)
+  claim if succeeds {
+    @transfers.has_advanced(old @transfers, transfer, bytes.size)
+  }
+
+  claim if succeeds and (old self).progress(transfer) is some(earlier) {
+    @has_written(old self, earlier.frame, earlier.next, bytes) and @is_in_memory(earlier.frame)
+  }
+
   (frame, offset) = @take_piece(transfer, :inbound, bytes.size)
   @machine.device_write(frame, offset, bytes)
 }
 
 // Ends a transfer whose bytes have all moved. Its handle is never good again.
 pub fn Mapper.finish_transfer(edit self, transfer: Transfer) fails Refusal {
+  spec progress = (old self).progress(transfer)
+
+  claim succeeds == (progress is some(earlier) and earlier.next == earlier.end)
+  claim succeeds or if progress is none { fails :no_such_transfer } else { fails :unfinished }
+  claim if fails { identical(self, old self) }
+  claim terminates
+  claim never panics except [increment]
+  claim never allocates
+  claim @has_same_cache_state(old self) and @has_same_memory(old self)
+  claim if succeeds { @transfers.has_removed(old @transfers, transfer) }
+
   if @bytes_left(transfer) > 0 { fail :unfinished }
   @transfers.remove(transfer)
 }
 
 pub fn Mapper.bytes_left(self, transfer: Transfer) -> Size fails Refusal {
+  claim match @progress(transfer) {
+    some(current) => succeeds and result == current.end - current.next
+    none => fails :no_such_transfer
+  }
+
+  claim never allocates
+
   progress = @transfers.progress(transfer) else fail :no_such_transfer
   progress.bytes_left()
 }
 
 // Says whether a frame is free or held, in which direction, and by how many transfers.
 pub fn Mapper.hold(self, frame: Frame) -> Hold fails Refusal {
+  claim succeeds == (Int(frame) < @geometry().frames)
+  claim succeeds or fails :no_such_frame
+  claim never allocates
+  claim if succeeds and result is :held(direction, count) {
+    count == @holders(frame, direction) and count > 0
+  }
+
+  claim if succeeds {
+    (result == :free) == every transfer: Transfer { @progress(transfer)?.frame != frame }
+  }
+
   if not @has_frame(frame) { fail :no_such_frame }
+  proof transfer_table.hold_has_a_transfer(@transfers, frame)
   @transfers.hold(frame)
 }
 
@@ -67,4 +151,70 @@ fn Mapper.take_piece(
 
   @transfers.advance(transfer, size)
   (progress.frame, progress.next)
+}
+
+// The claims about transfers are written in these terms, which are never compiled.
+
+// A transfer has progress just while it's unfinished.
+pub spec fn Mapper.progress(self, transfer: Transfer) -> Progress? { @transfers.progress(transfer) }
+
+pub spec fn Mapper.is_finished(self, transfer: Transfer) -> Bool {
+  @transfers.is_finished(transfer)
+}
+
+pub spec fn Mapper.unfinished(self) -> Int { @transfers.unfinished() }
+
+// How many unfinished transfers a frame has in one direction.
+pub spec fn Mapper.holders(self, frame: Frame, direction: Direction) -> Int {
+  @transfers.holders(frame, direction)
+}
+
+pub spec fn Mapper.is_held(self, frame: Frame) -> Bool {
+  @holders(frame, :outbound) > 0 or @holders(frame, :inbound) > 0
+}
+
+spec fn Mapper.is_busy_for_processor(self, frame: Frame, action: Action) -> Bool {
+  if action == :read { @holders(frame, :inbound) > 0 } else { @is_held(frame) }
+}
+
+pub spec fn Mapper.has_same_transfers(self, before: Mapper) -> Bool {
+  identical(@transfers, before.transfers)
+}
+
+// Whether every status, count, mapping and access is as it was, and so is the eager layer.
+pub spec fn Mapper.has_same_cache_state(self, before: Mapper) -> Bool {
+  identical(@states, before.states)
+    and identical(@eager, before.eager)
+    and @counts() == before.counts()
+    and @has_same_mappings(before)
+    and every page: Page { @access(page) == before.access(page) }
+}
+
+pub spec fn device_action(direction: Direction, length: Int) -> Action {
+  if direction == :outbound { :read } else if length == page_size { :overwrite } else { :write }
+}
+
+pub spec fn Mapper.reason_not_to_begin(
+  self,
+  frame: Frame,
+  direction: Direction,
+  offset: Int,
+  length: Int,
+) -> Refusal? {
+  reason = @reason_not_to_transfer(frame, direction, offset, length)
+  if reason is some(:no_such_frame | :outside_page) { return reason }
+  if length == 0 { return :no_bytes }
+  if reason == :busy { return reason }
+  if @unfinished() == 256 { :too_many_transfers } else { none }
+}
+
+pub spec fn Mapper.reason_not_to_move(
+  self,
+  transfer: Transfer,
+  direction: Direction,
+  size: Int,
+) -> Refusal? {
+  progress = @progress(transfer) else return :no_such_transfer
+  if progress.direction != direction { return :wrong_direction }
+  if progress.next + size > progress.end { :past_end } else { none }
 }

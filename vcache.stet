@@ -13,7 +13,7 @@ part transfers, proofs/coherence
 import ./frame_state { Action, Agent, FrameState, Plan }
 import ./internal/alias_lists { AliasLists }
 import ./internal/eager_meter { EagerMeter }
-import ./internal/transfer_table { Progress, TransferTable }
+import ./internal/transfer_table { TransferTable }
 import ./internal/units { fits_in_page, increment, one_if }
 import ./machine { Copies, Entry, Memory, Outcome }
 
@@ -32,6 +32,7 @@ pub type Machine = machine.Machine
 pub type Transfer = transfer_table.Transfer
 pub type Direction = transfer_table.Direction
 pub type Hold = transfer_table.Hold
+pub type Progress = transfer_table.Progress
 
 // What the kernel lets a page do. The page table may allow less, until the page next faults.
 pub type Permission = read_only | read_write
@@ -102,6 +103,7 @@ pub type Mapper {
   claim @aliases.has_size(@permissions.size, @states.size)
   claim @open.has_size(@permissions.size, @states.size)
   claim @eager.cached_aliases.size == @states.size
+  claim @transfers.has_size(@states.size)
   claim every frame: Frame, color: Color {
     color < @machine.geometry.colors or @status_of(frame, color) == :empty
   }
@@ -110,6 +112,10 @@ pub type Mapper {
   claim every frame: Frame, color: Color, at: Offset { @is_tracked(frame, color, at) }
   claim every frame: Frame {
     if @eager_alias(frame) is some(page) { @mapping(page)?.frame == frame }
+  }
+  claim every frame: Frame, color: Color { @suits_hold(frame, color) }
+  claim every pub method except [begin_transfer, move_out, move_in, finish_transfer] {
+    @has_same_transfers(old self)
   }
   // This one lapses between the fault for an overwrite and the overwrite itself.
   claim every pub method {
@@ -125,6 +131,8 @@ pub fn Mapper.new(geometry: Geometry) -> Mapper {
   claim every frame: Frame, color: Color { result.status_of(frame, color) == :empty }
   claim every frame: Frame { result.eager_alias(frame) is none }
   claim result.counts() == Counts { faults: 0, flushes: 0, purges: 0, eager_flushes: 0 }
+  claim every frame: Frame { not result.is_held(frame) }
+  claim result.unfinished() == 0 and every transfer: Transfer { result.progress(transfer) is none }
 
   Mapper {
     machine: Machine.new(geometry),
@@ -253,9 +261,14 @@ pub fn Mapper.unmap_all(edit self, frame: Frame) fails Refusal {
 // Takes a frame from whoever has it, and gives it to a new owner at `page`, writable and full of
 // zeros. The page may be one of the frame's old aliases, but not an alias of another frame.
 pub fn Mapper.reuse(edit self, page: Page, frame: Frame) fails Refusal {
-  claim succeeds
-    == (@has_page(page) and @has_frame(frame) and (old self).mapping_unless(page, frame) is none)
-  claim if fails refusal { refusal == @reason_not_to_map(page, frame) }
+  spec can_map =
+    old (@has_page(page) and @has_frame(frame) and @mapping_unless(page, frame) is none)
+
+  claim succeeds == (can_map and not @is_held(frame))
+  claim if fails refusal {
+    refusal == if can_map { :busy } else { @reason_not_to_map(page, frame) }
+  }
+
   claim if fails { identical(self, old self) }
   claim terminates
   claim never panics except [increment]
@@ -266,6 +279,11 @@ pub fn Mapper.reuse(edit self, page: Page, frame: Frame) fails Refusal {
     @has_eager_alias(old self, frame, page)
       and @counts().eager_flushes
         == (old self).counts().eager_flushes + one_if((old self).eager_alias(frame) is not none)
+  }
+
+  // No device can still reach the frame for its old owner.
+  claim if succeeds {
+    every transfer: Transfer { @progress(transfer)?.frame != frame }
   }
 
   // None of the old owner's dirty bytes reaches memory, or is left in the cache to do so later.
@@ -330,8 +348,10 @@ pub fn Mapper.protect(edit self, page: Page, permission: Permission) fails Refus
 
 // Has the processor fill `out` from a page, starting at `offset`.
 pub fn Mapper.read(edit self, page: Page, offset: Int, edit out: [u8]) fails Refusal {
-  claim succeeds == (@mapping(page) is not none and 0 <= offset and offset + out.size <= page_size)
-  claim succeeds or if @mapping(page) is none { fails :not_mapped } else { fails :outside_page }
+  spec reason = (old self).reason_not_to_access(page, :read, offset, out.size)
+
+  claim succeeds == (reason is none)
+  claim if fails refusal { reason == refusal }
   claim if fails or out.size == 0 { identical(self, old self) and out == old out }
   claim terminates
   claim never panics except [increment]
@@ -376,18 +396,10 @@ pub fn Mapper.read(edit self, page: Page, offset: Int, edit out: [u8]) fails Ref
 
 // Has the processor write `bytes` to a page, starting at `offset`.
 pub fn Mapper.write(edit self, page: Page, offset: Int, bytes: [u8]) fails Refusal {
-  claim succeeds
-    == (@mapping(page)?.permission == :read_write
-      and 0 <= offset
-      and offset + bytes.size <= page_size)
-  claim if fails refusal {
-    refusal == match @mapping(page)?.permission {
-      none => :not_mapped
-      some(:read_only) => :not_writable
-      some(:read_write) => :outside_page
-    }
-  }
+  spec reason = (old self).reason_not_to_access(page, :write, offset, bytes.size)
 
+  claim succeeds == (reason is none)
+  claim if fails refusal { reason == refusal }
   claim if fails or bytes.size == 0 { identical(self, old self) }
   claim terminates
   claim never panics except [increment]
@@ -435,8 +447,10 @@ pub fn Mapper.write(edit self, page: Page, offset: Int, bytes: [u8]) fails Refus
 
 // Has a device fill `out` from a frame, starting at `offset`. The frame needn't be mapped.
 pub fn Mapper.device_read(edit self, frame: Frame, offset: Int, edit out: [u8]) fails Refusal {
-  claim succeeds == (@has_frame(frame) and 0 <= offset and offset + out.size <= page_size)
-  claim succeeds or if @has_frame(frame) { fails :outside_page } else { fails :no_such_frame }
+  spec reason = (old self).reason_not_to_transfer(frame, :outbound, offset, out.size)
+
+  claim succeeds == (reason is none)
+  claim if fails refusal { reason == refusal }
   claim if fails or out.size == 0 { identical(self, old self) and out == old out }
   claim terminates
   claim never panics except [increment]
@@ -465,8 +479,10 @@ pub fn Mapper.device_read(edit self, frame: Frame, offset: Int, edit out: [u8]) 
 
 // Has a device write `bytes` to a frame, starting at `offset`, whatever its aliases' permissions.
 pub fn Mapper.device_write(edit self, frame: Frame, offset: Int, bytes: [u8]) fails Refusal {
-  claim succeeds == (@has_frame(frame) and 0 <= offset and offset + bytes.size <= page_size)
-  claim succeeds or if @has_frame(frame) { fails :outside_page } else { fails :no_such_frame }
+  spec reason = (old self).reason_not_to_transfer(frame, :inbound, offset, bytes.size)
+
+  claim succeeds == (reason is none)
+  claim if fails refusal { reason == refusal }
   claim if fails or bytes.size == 0 { identical(self, old self) }
   claim terminates
   claim never panics except [increment]
@@ -538,6 +554,7 @@ fn Mapper.store(edit self, page: Page, offset: Int, bytes: [u8]) -> Outcome {
 fn Mapper.handle_fault(edit self, page: Page, mapping: Mapping, action: Action) {
   proved require @mapping(page) == mapping
   proved require action == :read or mapping.permission == :read_write
+  proved require not @is_busy_for_processor(mapping.frame, action)
   claim @has_same_mappings(old self)
   claim @has_kept_access(old self, apart_from: page)
   claim @faults_since(old self) == 1
@@ -566,6 +583,7 @@ fn Mapper.handle_fault(edit self, page: Page, mapping: Mapping, action: Action) 
 fn Mapper.prepare(edit self, frame: Frame, agent: Agent, action: Action) {
   require @has_frame(frame)
   proved require if agent is :processor(color) { color < @machine.geometry.colors }
+  proved require agent == :device or not @is_busy_for_processor(frame, action)
   claim @has_same_mappings(old self)
   claim @has_kept_access(old self, apart_from: none)
   claim if agent is :processor(color) and (old self).status_of(frame, color) is :clean | :dirty {
@@ -681,6 +699,17 @@ spec fn Mapper.has_safe_access(self, page: Page) -> Bool {
   }
 }
 
+// A frame that's held outbound has no dirty color, and one that's held inbound has no current
+// color. So its devices can go on using memory, and its aliases have no access that the hold would
+// refuse.
+spec fn Mapper.suits_hold(self, frame: Frame, color: Color) -> Bool {
+  match @status_of(frame, color) {
+    :empty | :stale => true
+    :clean => @holders(frame, :inbound) == 0
+    :dirty => not @is_held(frame)
+  }
+}
+
 // A frame's state accounts for every copy that the cache has.
 spec fn Mapper.is_tracked(self, frame: Frame, color: Color, at: Offset) -> Bool {
   copies = @machine.memory.copies(frame, color, at)
@@ -743,7 +772,7 @@ spec fn Mapper.is_ready(self, frame: Frame, action: Action) -> Bool {
 }
 
 // Whether every frame has the bytes that it had, but for one that's about to be overwritten.
-spec fn Mapper.has_kept_bytes(self, before: Mapper, frame: Frame, action: Action) -> Bool {
+pub spec fn Mapper.has_kept_bytes(self, before: Mapper, frame: Frame, action: Action) -> Bool {
   every other: Frame, at: Offset {
     (other == frame and action == :overwrite) or @byte_at(other, at) == before.byte_at(other, at)
   }
@@ -878,6 +907,33 @@ pub spec fn Mapper.has_remapped(self, before: Mapper, page: Page, mapping: Mappi
 pub spec fn Mapper.reason_not_to_map(self, page: Page, frame: Frame) -> Refusal {
   if not @has_page(page) { return :no_such_page }
   if @has_frame(frame) { :already_mapped } else { :no_such_frame }
+}
+
+// Why the processor can't read or write a range, if it can't.
+pub spec fn Mapper.reason_not_to_access(
+  self,
+  page: Page,
+  action: Action,
+  offset: Int,
+  size: Int,
+) -> Refusal? {
+  mapping = @mapping(page) else return :not_mapped
+  if action != :read and mapping.permission == :read_only { return :not_writable }
+  if offset < 0 or offset + size > page_size { return :outside_page }
+  if @is_busy_for_processor(mapping.frame, action) { :busy } else { none }
+}
+
+// Why a device can't make an instant transfer, if it can't.
+pub spec fn Mapper.reason_not_to_transfer(
+  self,
+  frame: Frame,
+  direction: Direction,
+  offset: Int,
+  size: Int,
+) -> Refusal? {
+  if not @has_frame(frame) { return :no_such_frame }
+  if offset < 0 or size < 0 or offset + size > page_size { return :outside_page }
+  if @transfers.is_busy(frame, direction, offset, offset + size) { :busy } else { none }
 }
 
 // A page's mapping, unless that's of this frame.

@@ -30,19 +30,34 @@ pub type TransferTable {
   holds: List<i16>,
 }
   claim @slots.size == max_transfers
+  claim every frame: Frame, direction: Direction {
+    @holders(frame, direction) == @slots.count(slot => slot.holds(frame, direction))
+  }
+  claim every first in 0..@slots.size {
+    every second in 0..@slots.size {
+      first == second or @slots[first].can_run_with(@slots[second])
+    }
+  }
 
 pub fn TransferTable.new(frames: u32) -> TransferTable {
+  claim result.has_size(frames) and result.unfinished() == 0
+  claim every transfer: Transfer { result.progress(transfer) is none }
+  claim every frame: Frame, direction: Direction { result.holders(frame, direction) == 0 }
+
   TransferTable { slots: List.filled(max_transfers, Slot {}), holds: List.filled(frames, 0) }
 }
 
 // Returns none unless the transfer is unfinished.
 pub fn TransferTable.progress(self, transfer: Transfer) -> Progress? {
+  claim if result is some(progress) { @holders(progress.frame, progress.direction) > 0 }
+
   slot = @slots[transfer.slot]
   if slot.generation == transfer.generation { slot.progress } else { none }
 }
 
 pub fn TransferTable.hold(self, frame: Frame) -> Hold {
   require Int(frame) < @holds.size
+  claim every direction: Direction { @holders(frame, direction) == result.holders(direction) }
 
   count = Int(@holds[Int(frame)])
   if count == 0 { return :free }
@@ -58,6 +73,7 @@ pub fn TransferTable.conflicts(
   end: Int,
 ) -> Bool {
   require Int(frame) < @holds.size
+  claim result == @is_busy(frame, direction, start, end)
 
   match @hold(frame) {
     :free => false
@@ -69,6 +85,9 @@ pub fn TransferTable.conflicts(
 
 // Returns the handle for the next transfer to be added, or none if the table is full.
 pub fn TransferTable.next_handle(self) -> Transfer? {
+  claim (result is none) == (@unfinished() == max_transfers)
+  claim if result is some(transfer) { @is_next(transfer) }
+
   vacant = try @slots.find_where(slot => slot.progress is none)
   Transfer { slot: u8(vacant), generation: @slots[vacant].generation }
 }
@@ -76,17 +95,26 @@ pub fn TransferTable.next_handle(self) -> Transfer? {
 // Adds a transfer that conflicts with no other.
 pub fn TransferTable.add(edit self, transfer: Transfer, progress: Progress) {
   require Int(progress.frame) < @holds.size
+  proved require @is_next(transfer)
+  proved require not @is_busy(progress.frame, progress.direction, progress.start, progress.end)
+  claim @has_added(old self, transfer, progress)
 
   @slots[transfer.slot].progress = progress
   @holds[Int(progress.frame)] += sign_of(progress.direction)
 }
 
 pub fn TransferTable.advance(edit self, transfer: Transfer, size: Size) {
+  proved require @progress(transfer) is some(current) and size <= current.bytes_left()
+  claim @has_advanced(old self, transfer, size)
+
   progress = @progress(transfer) else never
   @slots[transfer.slot].progress = Progress { ..progress, next: progress.next + size }
 }
 
 pub fn TransferTable.remove(edit self, transfer: Transfer) {
+  proved require @progress(transfer) is not none
+  claim @has_removed(old self, transfer)
+
   progress = @progress(transfer) else never
   increment(edit @slots[transfer.slot].generation)
   @slots[transfer.slot].progress = none
@@ -101,4 +129,131 @@ fn Slot.overlaps(self, frame: Frame, start: Int, end: Int) -> Bool {
 
 fn sign_of(direction: Direction) -> i16 {
   if direction == :outbound { 1 } else { -1 }
+}
+
+// The claims above are written in these terms, which are never compiled.
+
+pub spec fn TransferTable.has_size(self, frames: Int) -> Bool { @holds.size == frames }
+
+pub spec fn TransferTable.unfinished(self) -> Int {
+  @slots.count(slot => slot.progress is not none)
+}
+
+// How many transfers hold a frame in one direction.
+pub spec fn TransferTable.holders(self, frame: Frame, direction: Direction) -> Int {
+  count = Int(@holds.get(Int(frame)) else 0)
+  max(if direction == :outbound { count } else { -count }, 0)
+}
+
+pub spec fn Hold.holders(self, direction: Direction) -> Int {
+  if self is :held(held, count) and held == direction { count } else { 0 }
+}
+
+spec fn Slot.holds(self, frame: Frame, direction: Direction) -> Bool {
+  @progress is some(progress) and progress.frame == frame and progress.direction == direction
+}
+
+// Two transfers can share a frame only if both are outbound, or both are inbound and share no byte.
+spec fn Progress.rules_out(self, frame: Frame, direction: Direction, start: Int, end: Int) -> Bool {
+  shares_a_byte = start < end and @start < @end and start < @end and @start < end
+  @frame == frame and (@direction != direction or (direction == :inbound and shares_a_byte))
+}
+
+spec fn Slot.can_run_with(self, other: Slot) -> Bool {
+  if @progress is some(first) and other.progress is some(second) {
+    not first.rules_out(second.frame, second.direction, second.start, second.end)
+  } else {
+    true
+  }
+}
+
+pub spec fn TransferTable.is_busy(
+  self,
+  frame: Frame,
+  direction: Direction,
+  start: Int,
+  end: Int,
+) -> Bool {
+  any slot in @slots {
+    slot.progress is some(other) and other.rules_out(frame, direction, start, end)
+  }
+}
+
+// Whether a handle is the one that its slot will give next.
+pub spec fn TransferTable.is_next(self, transfer: Transfer) -> Bool {
+  @slots[transfer.slot] == Slot { generation: transfer.generation, progress: none }
+}
+
+pub spec fn TransferTable.is_finished(self, transfer: Transfer) -> Bool {
+  transfer.generation < @slots[transfer.slot].generation
+}
+
+// Whether a transfer has begun under a new handle, and nothing else has changed.
+pub spec fn TransferTable.has_added(
+  self,
+  before: TransferTable,
+  transfer: Transfer,
+  progress: Progress,
+) -> Bool {
+  before.progress(transfer) is none
+    and @has_changed(before, transfer, progress)
+    and @has_recounted(before, progress, 1)
+}
+
+// Whether a transfer has moved `size` more bytes, and nothing else has changed.
+pub spec fn TransferTable.has_advanced(
+  self,
+  before: TransferTable,
+  transfer: Transfer,
+  size: Int,
+) -> Bool {
+  before.progress(transfer) is some(earlier)
+    and 0 <= size <= earlier.end - earlier.next
+    and @has_changed(before, transfer, Progress { ..earlier, next: earlier.next + size })
+    and @has_recounted(before, earlier, 0)
+}
+
+// Whether a transfer has finished, and nothing else has changed.
+pub spec fn TransferTable.has_removed(self, before: TransferTable, transfer: Transfer) -> Bool {
+  before.progress(transfer) is some(earlier)
+    and @is_finished(transfer)
+    and @has_changed(before, transfer, none)
+    and @has_recounted(before, earlier, -1)
+}
+
+spec fn TransferTable.has_changed(
+  self,
+  before: TransferTable,
+  transfer: Transfer,
+  progress: Progress?,
+) -> Bool {
+  @progress(transfer) == progress and every other: Transfer {
+    (other == transfer or @progress(other) == before.progress(other))
+      and (@is_finished(other) or not before.is_finished(other))
+  }
+}
+
+spec fn TransferTable.has_recounted(
+  self,
+  before: TransferTable,
+  progress: Progress,
+  change: Int,
+) -> Bool {
+  @unfinished() == before.unfinished() + change and every frame: Frame, direction: Direction {
+    is_same = frame == progress.frame and direction == progress.direction
+    @holders(frame, direction)
+      == before.holders(frame, direction) + if is_same { change } else { 0 }
+  }
+}
+
+// A hold is never left behind: each has a transfer that can still be finished.
+pub proof fn hold_has_a_transfer(transfers: TransferTable, frame: Frame) {
+  claim if transfers.holders(frame, :outbound) > 0 or transfers.holders(frame, :inbound) > 0 {
+    any transfer: Transfer { transfers.progress(transfer)?.frame == frame }
+  }
+
+  if transfers.slots.find_where(slot => slot.progress?.frame == frame) is some(found) {
+    holder = Transfer { slot: u8(found), generation: transfers.slots[found].generation }
+    prove transfers.progress(holder)?.frame == frame
+  }
 }
