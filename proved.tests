@@ -99,3 +99,30 @@ test "the savings come back down to zero when a flush that was put off is made" 
   expect counts_after(geometry, calls).flushes_saved() == 1
   expect counts_after(geometry, calls + [Call.device_read(frame, 0, 1)]).flushes_saved() == 0
 }
+
+// Returns the handle that every new Mapper gives its first transfer.
+fn first_handle() -> Transfer {
+  var mapper = Mapper.new(geometry)
+  mapper.begin_transfer(frame, 0, 1, :inbound)
+}
+
+test "a piece of a transfer is the latest write, and can be read once that has finished" {
+  transfer = first_handle()
+  calls: List<Call> = [:begin_transfer(frame, 2, 2, :inbound), :move_in(transfer, [6, 7])]
+  expect read_after(geometry, calls, frame, 3, none) fails :busy
+  expect read_after(geometry, calls + [Call.finish_transfer(transfer)], frame, 3, none) == (7, 7)
+}
+
+test "an outbound transfer of a clean frame costs aligned aliases nothing" {
+  transfer = first_handle()
+  calls: List<Call> = [
+    :begin_transfer(frame, 0, 2, :outbound),
+    :read(Page(1), 0, 1),
+    :move_out(transfer, 2),
+    :finish_transfer(transfer),
+    :write(Page(5), 0, [7]),
+  ]
+
+  expect free_calls(calls) == 5
+  expect read_after(geometry, aliases + calls, frame, 0, Page(1)) == (7, 7)
+}

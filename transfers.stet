@@ -116,7 +116,7 @@ pub fn Mapper.bytes_left(self, transfer: Transfer) -> Size fails Refusal {
 
   claim never allocates
 
-  progress = @transfers.progress(transfer) else fail :no_such_transfer
+  progress = @progress(transfer) else fail :no_such_transfer
   progress.bytes_left()
 }
 
@@ -138,6 +138,9 @@ pub fn Mapper.hold(self, frame: Frame) -> Hold fails Refusal {
   @transfers.hold(frame)
 }
 
+// A transfer has progress just while it's unfinished.
+internal fn Mapper.progress(self, transfer: Transfer) -> Progress? { @transfers.progress(transfer) }
+
 // Counts a transfer's next `size` bytes as moved, and returns their frame and offset.
 fn Mapper.take_piece(
   edit self,
@@ -145,7 +148,7 @@ fn Mapper.take_piece(
   direction: Direction,
   size: Size,
 ) -> (Frame, Int) fails Refusal {
-  progress = @transfers.progress(transfer) else fail :no_such_transfer
+  progress = @progress(transfer) else fail :no_such_transfer
   if progress.direction != direction { fail :wrong_direction }
   if size > progress.bytes_left() { fail :past_end }
 
@@ -154,9 +157,6 @@ fn Mapper.take_piece(
 }
 
 // The claims about transfers are written in these terms, which are never compiled.
-
-// A transfer has progress just while it's unfinished.
-pub spec fn Mapper.progress(self, transfer: Transfer) -> Progress? { @transfers.progress(transfer) }
 
 pub spec fn Mapper.is_finished(self, transfer: Transfer) -> Bool {
   @transfers.is_finished(transfer)

@@ -37,11 +37,14 @@ spec fn eager_aliases_are_current(mapper: Mapper) -> Bool {
   }
 }
 
-// The frame that a call is about. A call on a page that isn't mapped is refused, so any will do.
+// The frame that a call is about. One with a bad page or handle is refused, so any will do.
 spec fn frame_of(mapper: Mapper, call: Call) -> Frame {
   match call {
     :map(_, frame, _) | :unmap_all(frame) | :reuse(_, frame) => frame
     :device_read(frame, _, _) | :device_write(frame, _, _) => frame
+    :begin_transfer(frame, _, _, _) => frame
+    :move_out(transfer, _) | :move_in(transfer, _) | :finish_transfer(transfer) =>
+      mapper.progress(transfer)?.frame else Frame(0)
     :unmap(page) | :protect(page, _) | :read(page, _, _) | :write(page, _, _) =>
       mapper.mapping(page)?.frame else Frame(0)
   }
