@@ -1,7 +1,7 @@
 // The rules of SPEC.md and NOTES.md, each as a claim about a run of real calls. The package's users
 // can't import this file.
 
-part proofs/savings
+part proofs/savings, proofs/transfer_laws
 
 import ./frame_state { Action, Agent }
 import ./internal/units { one_if }
@@ -95,7 +95,7 @@ fn run(edit mapper: Mapper, call: Call, frame: Frame, at: Offset) -> u8? {
     else => none
   }
 
-  make(edit mapper, call) catch _ { return none }
+  _ = make(edit mapper, call) catch _ { return none }
   written
 }
 
@@ -103,7 +103,9 @@ fn byte_for(at: Offset, offset: Int, bytes: [u8]) -> u8? {
   if 0 <= offset <= at and at - offset < bytes.size { bytes[at - offset] } else { none }
 }
 
-fn make(edit mapper: Mapper, call: Call) {
+// Makes a call, and returns the bytes that it read.
+fn make(edit mapper: Mapper, call: Call) -> List<u8> {
+  var out = List.filled(bytes_wanted(call), u8(0))
   match call {
     :map(page, frame, permission) => mapper.map(page, frame, permission)
     :unmap(page) => mapper.unmap(page)
@@ -112,23 +114,23 @@ fn make(edit mapper: Mapper, call: Call) {
     :reuse(page, frame) => mapper.reuse(page, frame)
     :write(page, offset, bytes) => mapper.write(page, offset, bytes)
     :device_write(frame, offset, bytes) => mapper.device_write(frame, offset, bytes)
-    :read(page, offset, size) => {
-      var out = List.filled(size, u8(0))
-      mapper.read(page, offset, edit out)
-    }
-    :device_read(frame, offset, size) => {
-      var out = List.filled(size, u8(0))
-      mapper.device_read(frame, offset, edit out)
-    }
+    :read(page, offset, _) => mapper.read(page, offset, edit out)
+    :device_read(frame, offset, _) => mapper.device_read(frame, offset, edit out)
     :begin_transfer(frame, offset, length, direction) => {
       _ = mapper.begin_transfer(frame, offset, length, direction)
     }
-    :move_out(transfer, size) => {
-      var out = List.filled(size, u8(0))
-      mapper.move_out(transfer, edit out)
-    }
+    :move_out(transfer, _) => mapper.move_out(transfer, edit out)
     :move_in(transfer, bytes) => mapper.move_in(transfer, bytes)
     :finish_transfer(transfer) => mapper.finish_transfer(transfer)
+  }
+
+  out
+}
+
+fn bytes_wanted(call: Call) -> u16 {
+  match call {
+    :read(_, _, size) | :device_read(_, _, size) | :move_out(_, size) => size
+    else => 0
   }
 }
 
@@ -306,7 +308,7 @@ fn observe(edit mapper: Mapper, call: Call) -> Use? {
   claim is_metered(old mapper, mapper, frame_of(old mapper, call), result)
 
   use = intended_use(mapper, call)
-  make(edit mapper, call) catch _ { return none }
+  _ = make(edit mapper, call) catch _ { return none }
   use
 }
 

@@ -1,0 +1,160 @@
+// The rules for transfers that take time. Each has any calls come between a transfer's pieces.
+part of proved
+
+// An outbound transfer delivers exactly the bytes that its range had when it began. It begins one,
+// makes the calls, and returns the handle and all that was moved by it.
+pub fn bytes_delivered(
+  edit mapper: Mapper,
+  frame: Frame,
+  offset: Int,
+  length: Int,
+  calls: [Call],
+) -> (Transfer, List<u8>) {
+  proved require mapper.is_coherent()
+  claim succeeds == ((old mapper).reason_not_to_begin(frame, :outbound, offset, length) is none)
+  claim if succeeds { make.calls.size == calls.size }
+  claim if succeeds { (old mapper).holds(frame, offset, result.1) }
+  claim if succeeds {
+    result.1.size == length - (mapper.progress(result.0)?.bytes_left() else 0)
+  }
+
+  transfer = mapper.begin_transfer(frame, offset, length, :outbound)
+  var delivered = List<u8>()
+  for call in calls {
+    invariant mapper.is_coherent()
+    invariant (old mapper).holds(frame, offset, delivered)
+    invariant if mapper.is_finished(transfer) {
+      delivered.size == length
+    } else {
+      has_moved(mapper, transfer, frame, :outbound, offset, length, delivered.size)
+    }
+
+    invariant mapper.is_finished(transfer)
+      or every at: Offset { mapper.byte_at(frame, at) == (old mapper).byte_at(frame, at) }
+
+    delivered.extend(piece_moved(edit mapper, call, transfer))
+  }
+
+  (transfer, delivered)
+}
+
+// When an inbound transfer finishes, its range holds exactly what its device wrote. It begins one,
+// and makes the calls. If one of them finishes it, it stops and returns all that was moved by it.
+pub fn bytes_received(
+  edit mapper: Mapper,
+  frame: Frame,
+  offset: Int,
+  length: Int,
+  calls: [Call],
+) -> List<u8>? {
+  proved require mapper.is_coherent()
+  claim succeeds == ((old mapper).reason_not_to_begin(frame, :inbound, offset, length) is none)
+  claim if succeeds and result is some(bytes) {
+    bytes.size == length and mapper.holds(frame, offset, bytes)
+  }
+
+  claim if succeeds and result is none { mapper.holders(frame, :inbound) > 0 }
+  claim if succeeds and result is none { make.calls.size == calls.size }
+
+  transfer = mapper.begin_transfer(frame, offset, length, :inbound)
+  var received = List<u8>()
+  for call in calls {
+    invariant mapper.is_coherent()
+    invariant mapper.holds(frame, offset, received)
+    invariant has_moved(mapper, transfer, frame, :inbound, offset, length, received.size)
+
+    received.extend(piece_moved(edit mapper, call, transfer))
+    if mapper.progress(transfer) is none { return received }
+  }
+
+  none
+}
+
+// Nothing reads a frame while it has an unfinished inbound transfer.
+pub fn bytes_read_while_filling(edit mapper: Mapper, transfer: Transfer, call: Call) -> List<u8> {
+  claim if succeeds and result.size > 0 and (old mapper).progress(transfer) is some(progress) {
+    progress.direction == :outbound or progress.frame != frame_of(old mapper, call)
+  }
+
+  make(edit mapper, call)
+}
+
+// A page never reports access that a hold would refuse.
+pub proof fn access_suits_hold(mapper: Mapper, page: Page, transfer: Transfer) {
+  claim if mapper.progress(transfer) is some(progress)
+      and mapper.mapping(page)?.frame == progress.frame {
+    mapper.access(page) == :closed
+      or (mapper.access(page) == :readable and progress.direction == :outbound)
+  }
+}
+
+// A finished transfer's handle is never good again, whatever has begun since.
+pub fn is_good_after_finishing(edit mapper: Mapper, transfer: Transfer, calls: [Call]) -> Bool {
+  claim succeeds == ((old mapper).progress(transfer)?.bytes_left() == 0)
+  claim if succeeds { make.calls.size == calls.size }
+  claim if succeeds { not result }
+
+  mapper.finish_transfer(transfer)
+  for call in calls {
+    invariant mapper.is_finished(transfer)
+
+    _ = make(edit mapper, call) catch _ { continue }
+  }
+
+  mapper.progress(transfer) is not none
+}
+
+// Makes a call, and returns the bytes that it moved by one transfer, if any.
+fn piece_moved(edit mapper: Mapper, call: Call, transfer: Transfer) -> List<u8> {
+  proved require mapper.is_coherent()
+  claim mapper.is_coherent()
+  claim if (old mapper).is_finished(transfer) { mapper.is_finished(transfer) and result.size == 0 }
+  claim if (old mapper).progress(transfer) is some(before) {
+    match mapper.progress(transfer) {
+      some(after) => after.frame == before.frame
+        and after.direction == before.direction
+        and after.start == before.start
+        and after.end == before.end
+        and after.next == before.next + result.size
+      none => mapper.is_finished(transfer) and before.next == before.end and result.size == 0
+    }
+  }
+
+  claim if (old mapper).progress(transfer) is some(before) {
+    mapper.holds(before.frame, before.next, result)
+  }
+
+  // Nothing changes a frame that's being read, or the part of one that this transfer has filled.
+  claim if (old mapper).progress(transfer) is some(before) {
+    every at: Offset {
+      if before.direction == :outbound or before.start <= at < before.next {
+        mapper.byte_at(before.frame, at) == (old mapper).byte_at(before.frame, at)
+      }
+    }
+  }
+
+  out = make(edit mapper, call) catch _ { return [] }
+  match call {
+    :move_out(mover, _) if mover == transfer => out
+    :move_in(mover, bytes) if mover == transfer => bytes
+    else => []
+  }
+}
+
+// Whether a transfer of this range is unfinished, and has moved `moved` bytes.
+spec fn has_moved(
+  mapper: Mapper,
+  transfer: Transfer,
+  frame: Frame,
+  direction: Direction,
+  offset: Int,
+  length: Int,
+  moved: Int,
+) -> Bool {
+  mapper.progress(transfer) is some(progress)
+    and progress.frame == frame
+    and progress.direction == direction
+    and progress.start == offset
+    and progress.next == offset + moved
+    and progress.end == offset + length
+}
