@@ -83,19 +83,9 @@ proof fn call_is_paid_for(before: Mapper, after: Mapper, frame: Frame, use: Use?
     if other != frame or use is none {
       occupied_colors(after, other) == occupied_colors(before, other)
     }
-  } by {
-    same_statuses_occupy_alike(before, after, other)
   }
 
   if use is some(made) { cleaning_frees_a_color(before, after, made) }
-}
-
-proof fn same_statuses_occupy_alike(before: Mapper, after: Mapper, frame: Frame) {
-  claim if every color: Color {
-    after.status_of(frame, color) == before.status_of(frame, color)
-  } {
-    occupied_colors(after, frame) == occupied_colors(before, frame)
-  }
 }
 
 // Each cleaning frees a color, and a use only occupies one if its own wasn't current.

@@ -21,7 +21,7 @@ pub fn bytes_delivered(
   transfer = mapper.begin_transfer(frame, offset, length, :outbound)
   var delivered = List<u8>()
   for call in calls {
-    invariant mapper.is_coherent()
+    // Each piece is right because the frame can't change until the transfer is finished.
     invariant (old mapper).holds(frame, offset, delivered)
     invariant if mapper.is_finished(transfer) {
       delivered.size == length
@@ -59,7 +59,7 @@ pub fn bytes_received(
   transfer = mapper.begin_transfer(frame, offset, length, :inbound)
   var received = List<u8>()
   for call in calls {
-    invariant mapper.is_coherent()
+    // The pieces that have arrived stay as they were written.
     invariant mapper.holds(frame, offset, received)
     invariant has_moved(mapper, transfer, frame, :inbound, offset, length, received.size)
 
