@@ -110,7 +110,7 @@ fn keep_every_transfer_going(edit mapper: Mapper) {
     mapper.finish_transfer(transfer)
   })
 
-  timed("transfer, with no others", pages, n => fill_word(edit mapper, crowded, n))
+  timed("transfer, with no others", 16 * pages, n => fill_word(edit mapper, crowded, n))
 }
 
 fn fill_word(edit mapper: Mapper, frame: Frame, word: u32) {
