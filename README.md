@@ -30,14 +30,45 @@ For a longer tour, run `stet build demo/main.stet -o tmp/demo && tmp/demo`.
 |-|-|
 | `map`, `unmap`, `protect`, `unmap_all` | Change mappings, without touching the cache. |
 | `read`, `write` | Have the processor access a range inside one page, and handle its fault. |
-| `device_read`, `device_write` | Have a device access a range inside one frame. |
+| `device_read`, `device_write` | Have a device access a range inside one frame, in an *instant transfer*. |
+| `begin_transfer`, `move_out`, `move_in`, `finish_transfer` | Have a device access such a range in pieces, while other calls go on. |
+| `bytes_left`, `hold` | Say what a transfer has yet to move, and whether a frame is `:free` or `:held(direction, count)`. |
 | `reuse` | Takes a frame from its old aliases, and maps it for a new owner, full of zeros. |
 | `mapping`, `status` | Say what a page is mapped to, and what a color may hold of a frame. |
 | `geometry`, `color_of`, `access` | Give the machine's sizes, a page's color, and what a page can do without a fault. |
 | `counts` | Gives the faults, flushes and purges so far, and `flushes_saved()`. |
 
-A bad page, frame, range or permission fails with a `Refusal`. Savings are counted against an eager
-layer that lets one alias of a frame use the cache at a time, and a purge is charged as a flush.
+A bad page, frame, range, permission or handle fails with a `Refusal`. Savings are counted against
+an eager layer that lets one alias of a frame use the cache at a time, and a purge is charged as a
+flush.
+
+## Transfers that take time
+```stet
+transfer = mapper.begin_transfer(Frame(3), 0, 1024, :inbound)  // It takes an offset and a length.
+mapper.move_in(transfer, first_sector)
+mapper.move_in(transfer, second_sector)  // Any other calls can come between the pieces.
+mapper.finish_transfer(transfer)
+```
+
+The device writes the frame by `move_in` in an `:inbound` transfer, and reads it by `move_out` in an
+`:outbound` one. Beginning does all the cleaning that an instant transfer would. From then until
+it's finished, the transfer *holds* its whole frame, and these are refused as `busy`:
+
+| Held | Busy | Still allowed |
+|-|-|-|
+| outbound | `write`, inbound transfers, `reuse` | `read`, outbound transfers |
+| inbound | `read`, `write`, outbound transfers, `reuse`, inbound transfers that overlap the range of an unfinished one | other inbound transfers |
+
+The table covers instant transfers too. Mappings can always be changed, and that never ends a hold.
+A Mapper can have `max_transfers` unfinished transfers, which is 256. There's no way to abandon one,
+so a driver whose device fails has to move the rest of the bytes itself. Use a handle only with the
+Mapper that it came from.
+
+| Call | Its refusals, in order |
+|-|-|
+| `begin_transfer` | `no_such_frame`, `outside_page`, `no_bytes`, `busy`, `too_many_transfers` |
+| `move_out`, `move_in` | `no_such_transfer`, `wrong_direction`, `past_end` |
+| `finish_transfer` | `no_such_transfer`, `unfinished` |
 
 ## The machine
 It has one processor, one address space, pages of 4,096 bytes and lines of 32. Its cache is
@@ -67,19 +98,24 @@ writes over its own stale ones. That's how `reuse` gets rid of the old owner's l
 
 The cache state is 2 bytes a frame. The reverse map, which finds the aliases to withdraw, adds 8
 bytes a frame and 16 a virtual page, beside 2 for that page's permission. The count of savings adds
-4 a frame. With a million aliases of one frame, test/large_machine.stet has timed an access at about
-6 ns, a fault at 12 ns, and a write and an unaligned read, with their cleaning, at 100 ns. A fault
-takes longer for each open alias that it closes, so one that closed 900,000 of them took 2 ms.
+4 a frame. Holds add 2 a frame, and a table of 12 KB on a machine of any size.
+
+With a million aliases of one frame, test/large_machine.stet has timed an access at about 6 ns, a
+fault at 12 ns, and a write and an unaligned read, with their cleaning, at 100 ns. A fault takes
+longer for each open alias that it closes, so one that closed 900,000 of them took 2 ms. Beginning a
+transfer closes aliases in the same way, and searches the table's 256 places. Beginning, moving and
+finishing a small one took 15 ns alone, and 350 ns beside 255 others of its frame.
 
 ## What's proved
 These hold on the invented machine, for every geometry and every sequence of a Mapper's calls. Those
-that take several calls are stated in proved.stet.
+that take several calls are stated in proved.stet and proofs/transfer_laws.stet.
 - A read through any alias, or by a device, sees the latest write.
 - Aligned aliases never cause a flush or a purge between them, whatever else reads their frame or
   uses other frames. After a device or another color writes to it, only their first use may clean.
 - `reuse` writes none of the old owner's dirty bytes to memory, and leaves none in the cache. The
   frame then reads as zeros, and has just the one alias.
-- After a transfer of at least one byte, physical memory has the latest bytes of that whole frame.
+- After an instant transfer of at least one byte, physical memory has the latest bytes of that whole
+  frame.
 - Each read, write, transfer and `reuse` makes exactly the flushes and purges that are described
   under "How it works", and leaves exactly those statuses. So a device's read of a clean frame
   cleans nothing.
@@ -93,16 +129,26 @@ that take several calls are stated in proved.stet.
   color that it calls clean or dirty.
 - Each call adds to the counts exactly its own faults, flushes and purges, and the flush that the
   eager layer would have made, if any. The count of flushes saved is never negative.
-- An access inside a page succeeds exactly when its mapping permits it. A refused call, or an access
-  of no bytes, leaves the Mapper and the caller's buffer as they were.
-- A refusal names what's wrong with the call: its page or frame first, then the page's mapping, and
-  last its range.
+- An access inside a page succeeds exactly when its mapping permits it and it isn't busy. A refused
+  call, or an access of no bytes, leaves the Mapper and the caller's buffer as they were.
+- A refusal names what's wrong with the call: its page or frame first, then the page's mapping, then
+  its range, and last a hold. Calls are busy exactly as the table of holds says, and a long
+  transfer's calls are refused exactly as their table says.
+- An outbound transfer delivers exactly the bytes that its range had when it began, whatever calls
+  come between its pieces.
+- When an inbound transfer finishes, its range holds exactly what its device wrote. It has changed
+  no other byte, and no call has read the frame meanwhile.
+- A frame is held exactly while it has an unfinished transfer, and `hold` counts those. A held frame
+  is never reused, and none of its pages reports access that the hold would refuse.
+- Beginning a transfer changes statuses, access and counts exactly as an instant one would. Moving
+  and finishing change none of them, and a finished transfer's handle is never good again.
 - Every call that changes a Mapper ends, and allocates nothing. None panics, unless a count passes
   2^56.
 
 ### Where the proofs stop
 - They're about a Mapper. The bare machine keeps none of these rules. `frame_state` is proved to
-  plan just what a use needs, but a kernel that uses it alone has to carry out each plan.
+  plan just what a use needs, but a kernel that uses it alone has to carry out each plan, and keep
+  its own holds.
 - `reuse` hides the old owner's bytes from every call, but doesn't wipe them from physical memory at
   once. To do that, follow it with a device's read of at least one byte, or use `unmap_all` and a
   device's write of the whole frame. Either way, stale lines that no call can read may still hold
@@ -120,9 +166,10 @@ that take several calls are stated in proved.stet.
   test/private_machine.sh checks that it still does.
 
 tests/model.tests also compares generated runs with a plain model. After each call, it checks the
-bytes read, the refusal, all four counts, and every mapping, status and page's access. Nothing
-checks the timings above, but test/large_machine.stet fails if its calls on the million aliases take
-15 seconds, as they would if each searched them.
+bytes read, the refusal, all four counts, every mapping, status, hold and page's access, and what
+each transfer has left. Nothing checks the timings above, but test/large_machine.stet fails if its
+calls on the million aliases take 15 seconds, as they would if each searched them. Its 18 million
+transfers have the same limit, to catch a search of the frames or pages.
 
 ## What's checked at run time
 The bare machine checks its pages, frames, colors and ranges, and panics on a bad one.
