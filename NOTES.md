@@ -1,12 +1,10 @@
 # Notes
 
 ## Open questions
-- **Should a driver be able to abandon a transfer?** Here it can't, so a device that fails halfway
-  holds its frame until the driver moves the rest of the bytes itself. Just dropping the hold
-  wouldn't be safe: an inbound transfer of a whole frame purges its dirty lines, so the part that it
-  hasn't filled may still have a previous owner's bytes.
-- **Should a handle be tied to its Mapper?** Here it isn't. Another Mapper refuses it, or takes it
-  for one of its own transfers.
+- **May beginning an inbound transfer of a whole frame flush its dirty lines, and not purge them?**
+  Here it does, so even a kernel that stops nothing counts a flush there in place of a purge. It
+  reads the same bytes and saves as many flushes. After a purge, the part that a stopped transfer
+  didn't reach would have lost its latest write, or show a previous owner's bytes (rules 1 and 3).
 
 ## Rules that must always hold
 1. A read through any alias, or by a device, sees the latest write.
@@ -19,13 +17,17 @@
    refused call changes nothing.
 6. The count of flushes saved is exact, and never negative.
 7. The cache state is two bytes a frame. Holds and the lists of aliases aren't part of it.
-8. An outbound transfer delivers exactly the bytes that its range had when it began.
-9. When an inbound transfer finishes, its range holds exactly what its device wrote. It has changed
-   no other byte, and nothing has read the frame meanwhile.
-10. A frame is held exactly while it has an unfinished transfer, and a held frame is never reused.
+8. An outbound transfer delivers exactly the bytes that its range had when it began, as far as it
+   gets.
+9. When an inbound transfer is finished or stopped, the part that it has moved holds exactly what
+   its device wrote. It has changed no other byte, and nothing has read the frame meanwhile.
+10. A frame is held exactly while it has an unfinished transfer, and a held frame is never reused. A
+    stopped transfer is no longer unfinished, and holds nothing.
 11. A page never reports access that a hold would refuse.
-12. A finished transfer's handle is never good again on that Mapper.
+12. A finished or stopped transfer's handle is never good again on that Mapper.
 13. A transfer's calls allocate nothing, and never search all of the frames or pages.
+14. Stopping a transfer returns exactly the number of bytes that it moved, and disturbs no other
+    transfer.
 
 ## Other rules
 - Flushes saved are counted against an eager layer that lets one alias of a frame use the cache at a
@@ -33,11 +35,12 @@
   made or begun, and when the alias is unmapped.
 - A frame changes owners by `reuse`, or by `unmap_all` and a device's write of the whole frame.
   Unmapping alone keeps its bytes for the next alias, so its dirty lines may still be written back,
-  though never over a later write.
+  though never over a later write. A transfer that's stopped short hasn't written the whole frame,
+  so the rest still has the old owner's bytes.
 - A read or a write of no bytes is checked like any other, so it can be busy. It overlaps nothing,
   and doesn't fault or clean anything.
-- An inbound transfer keeps others out of its whole range until it finishes, including the part that
-  it has already moved.
+- An inbound transfer keeps others out of its whole range until it's finished or stopped, including
+  the part that it has already moved.
 - A device can use any frame, mapped or not, whatever the permissions of its aliases.
 - A flush that's been put off counts as saved until it's made, so the count of savings can go down.
 - A page that the machine doesn't have is `no_such_page` to `map` and `reuse`, and `not_mapped` to
