@@ -45,7 +45,7 @@ pub fn read_after(
   var mapper = Mapper.new(geometry), latest: u8 = 0, seen = [u8(0)]
   for done, call in calls {
     invariant mapper.is_coherent()
-    invariant mapper.byte_at(frame, at) == latest or is_awaited(mapper, frame, at)
+    invariant mapper.byte_at(frame, at) == latest
     invariant mapper.holders(frame, :inbound) == 0
       or any made in calls[..done] { begins_filling(made, frame) }
 
@@ -65,24 +65,11 @@ spec fn begins_filling(call: Call, frame: Frame) -> Bool {
   call is :begin_transfer(target, _, _, :inbound) and target == frame
 }
 
-// Whether an inbound transfer has yet to write a byte. If that transfer is of the whole frame, it
-// may have dropped the byte's latest value.
-spec fn is_awaited(mapper: Mapper, frame: Frame, at: Offset) -> Bool {
-  any transfer: Transfer {
-    mapper.progress(transfer) is some(progress)
-      and progress.frame == frame
-      and progress.direction == :inbound
-      and progress.next <= at < progress.end
-  }
-}
-
 // Makes a call, and returns what it wrote to one byte of a frame, if it did.
 fn run(edit mapper: Mapper, call: Call, frame: Frame, at: Offset) -> u8? {
   proved require mapper.is_coherent()
   claim mapper.is_coherent()
   claim mapper.byte_at(frame, at) == (result else (old mapper).byte_at(frame, at))
-    or is_awaited(mapper, frame, at)
-  claim if result is none and is_awaited(old mapper, frame, at) { is_awaited(mapper, frame, at) }
 
   written = match call {
     :write(page, offset, bytes) if mapper.mapping(page)?.frame == frame =>
@@ -332,11 +319,7 @@ fn intended_use(mapper: Mapper, call: Call) -> Use? {
       action: writing(bytes.size),
     }
     :begin_transfer(frame, _, _, :outbound) => Use { frame, agent: :device, action: :read }
-    :begin_transfer(frame, _, length, :inbound) => Use {
-      frame,
-      agent: :device,
-      action: writing(length),
-    }
+    :begin_transfer(frame, _, _, :inbound) => Use { frame, agent: :device, action: :write }
     :reuse(page, frame) => Use {
       frame,
       agent: :processor(mapper.color_of(page)),

@@ -13,7 +13,7 @@ pub fn Mapper.begin_transfer(
   direction: Direction,
 ) -> Transfer fails Refusal {
   spec reason = (old self).reason_not_to_begin(frame, direction, offset, length)
-  spec action = device_action(direction, length)
+  spec action = device_action(direction)
 
   claim succeeds == (reason is none)
   claim if fails refusal { reason == refusal }
@@ -23,7 +23,7 @@ pub fn Mapper.begin_transfer(
   claim never allocates
   claim @has_same_mappings(old self)
   claim @faults_since(old self) == 0 and @has_kept_access(old self, apart_from: none)
-  claim if succeeds and (old self).is_coherent() { @has_kept_bytes(old self, frame, action) }
+  claim if succeeds and (old self).is_coherent() { @has_same_bytes(old self) }
   claim if succeeds {
     @has_prepared(old self, frame, :device, action)
       and @has_metered(old self, frame, none)
@@ -44,7 +44,10 @@ pub fn Mapper.begin_transfer(
   transfer = @transfers.next_handle() else fail :too_many_transfers
 
   @eager.record_transfer(frame)
-  @prepare(frame, :device, if direction == :outbound { :read } else { write_action(size) })
+
+  // Even a transfer of the whole frame isn't an overwrite. It may never reach some of the bytes, so
+  // memory needs their latest values.
+  @prepare(frame, :device, if direction == :outbound { :read } else { :write })
   @transfers.add(transfer, Progress { frame, direction, start: offset, next: offset, end })
   transfer
 }
@@ -191,8 +194,8 @@ pub spec fn Mapper.has_same_cache_state(self, before: Mapper) -> Bool {
     and every page: Page { @access(page) == before.access(page) }
 }
 
-pub spec fn device_action(direction: Direction, length: Int) -> Action {
-  if direction == :outbound { :read } else if length == page_size { :overwrite } else { :write }
+pub spec fn device_action(direction: Direction) -> Action {
+  if direction == :outbound { :read } else { :write }
 }
 
 pub spec fn Mapper.reason_not_to_begin(

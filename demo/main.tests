@@ -19,7 +19,7 @@ test "the demo shows the hazard, and then the layer preventing it" {
       a read is refused: an unfinished transfer holds the frame
       reuse is refused: an unfinished transfer holds the frame
       finishing is refused: the transfer still has bytes to move
-      at the end, its owner reads    'paged'  flushes 2, purges 3, saved 2
+      at the end, its owner reads    'paged'  flushes 3, purges 2, saved 2
 
     """
 }

@@ -131,7 +131,7 @@ fn Model.run(edit self, step: Step, edit buffer: [u8]) {
       if span == :nothing { fail Refusal.no_bytes }
       @check(frame, none, span, writes: direction == :inbound)
       if @jobs.count(job => not job.is_finished) == 256 { fail Refusal.too_many_transfers }
-      @touch(frame, none, span, writes: direction == :inbound)
+      @touch(frame, none, span, writes: direction == :inbound, is_instant: false)
       @jobs.push(Job { frame, span, direction })
     }
     :move(pick, direction, piece) => @move(@picked(pick), direction, piece, edit buffer)
@@ -241,7 +241,14 @@ fn share_a_byte(a: Span, b: Span) -> Bool {
 }
 
 // With no alias, it's a device that touches the frame.
-fn Model.touch(edit self, frame: Frame, alias: u32?, span: Span, writes: Bool) {
+fn Model.touch(
+  edit self,
+  frame: Frame,
+  alias: u32?,
+  span: Span,
+  writes: Bool,
+  is_instant: Bool = true,
+) {
   @check(frame, alias, span, writes)
   if span == :nothing { return }
 
@@ -257,7 +264,9 @@ fn Model.touch(edit self, frame: Frame, alias: u32?, span: Span, writes: Bool) {
     _ = @last_colors.swap_remove(frame)
   }
 
-  @count_cleaning(frame, alias.map(page => Int(page) % @colors), span, writes)
+  // Only an instant write is sure to reach all of its bytes.
+  needs_old_bytes = not (writes and span == :whole_page and is_instant)
+  @count_cleaning(frame, alias.map(page => Int(page) % @colors), writes, needs_old_bytes)
   if alias is some(page) { @count_fault(page, writes) }
   for page in @open.keys() {
     if @status_at(page) is :empty | :stale { _ = @open.swap_remove(page) }
@@ -265,9 +274,14 @@ fn Model.touch(edit self, frame: Frame, alias: u32?, span: Span, writes: Bool) {
 }
 
 // Gets a frame's latest version to one color, or to memory if it's a device that wants it.
-fn Model.count_cleaning(edit self, frame: Frame, through: Int?, span: Span, writes: Bool) {
+fn Model.count_cleaning(
+  edit self,
+  frame: Frame,
+  through: Int?,
+  writes: Bool,
+  needs_old_bytes: Bool,
+) {
   edit history = @histories[Int(frame)]
-  needs_old_bytes = not (writes and span == :whole_page)
   for color in 0..@colors {
     if through != color and history.status(color) == :dirty {
       if needs_old_bytes { @flushes += 1 } else { @purges += 1 }
