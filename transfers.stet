@@ -4,7 +4,7 @@
 part of vcache
 
 // Begins a transfer of `length` bytes of a frame, starting at `offset`, and holds the whole frame
-// until it's finished. The frame needn't be mapped.
+// until it's finished or stopped. The frame needn't be mapped.
 pub fn Mapper.begin_transfer(
   edit self,
   frame: Frame,
@@ -45,8 +45,8 @@ pub fn Mapper.begin_transfer(
 
   @eager.record_transfer(frame)
 
-  // Even a transfer of the whole frame isn't an overwrite. It may never reach some of the bytes, so
-  // memory needs their latest values.
+  // Even a transfer of the whole frame isn't an overwrite. It may be stopped short, so memory needs
+  // the latest value of each byte that it doesn't reach.
   @prepare(frame, :device, if direction == :outbound { :read } else { :write })
   @transfers.add(transfer, Progress { frame, direction, start: offset, next: offset, end })
   transfer
@@ -112,6 +112,26 @@ pub fn Mapper.finish_transfer(edit self, transfer: Transfer) fails Refusal {
   @transfers.remove(transfer)
 }
 
+// Ends a transfer where it stands, and returns how many bytes it has moved. Those stay, and the
+// rest of its range is as it was. Its handle is never good again.
+pub fn Mapper.stop_transfer(edit self, transfer: Transfer) -> Size fails Refusal {
+  claim match (old self).progress(transfer) {
+    some(earlier) => succeeds and result == earlier.next - earlier.start
+    none => fails :no_such_transfer
+  }
+
+  claim if fails { identical(self, old self) }
+  claim terminates
+  claim never panics except [increment]
+  claim never allocates
+  claim @has_same_cache_state(old self) and @has_same_memory(old self)
+  claim if succeeds { @transfers.has_removed(old @transfers, transfer) }
+
+  progress = @progress(transfer) else fail :no_such_transfer
+  @transfers.remove(transfer)
+  progress.bytes_moved()
+}
+
 pub fn Mapper.bytes_left(self, transfer: Transfer) -> Size fails Refusal {
   claim match @progress(transfer) {
     some(current) => succeeds and result == current.end - current.next
@@ -142,7 +162,7 @@ pub fn Mapper.hold(self, frame: Frame) -> Hold fails Refusal {
   @transfers.hold(frame)
 }
 
-// A transfer has progress just while it's unfinished.
+// A transfer has progress just while it's unfinished, which is until it's finished or stopped.
 internal fn Mapper.progress(self, transfer: Transfer) -> Progress? { @transfers.progress(transfer) }
 
 // Counts a transfer's next `size` bytes as moved, and returns their frame and offset.
@@ -162,6 +182,7 @@ fn Mapper.take_piece(
 
 // The claims about transfers are written in these terms, which are never compiled.
 
+// Whether a transfer is over, which a stopped one is too.
 pub spec fn Mapper.is_finished(self, transfer: Transfer) -> Bool {
   @transfers.is_finished(transfer)
 }

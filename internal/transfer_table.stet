@@ -1,4 +1,5 @@
-// The transfers that have begun and not finished, and the holds that they have on their frames.
+// The transfers that have begun and not finished, and the holds that they have on their frames. To
+// this table, a transfer that's stopped has finished.
 
 import ./units { Frame, increment, page_size }
 
@@ -19,6 +20,7 @@ pub Transfer is Equal
 pub data Progress { frame: Frame, direction: Direction, start: Int, next: Int, end: Int }
   where 0 <= start <= next <= end <= page_size
 
+pub fn Progress.bytes_moved(self) -> Size { @next - @start }
 pub fn Progress.bytes_left(self) -> Size { @end - @next }
 
 // A slot's generation counts the transfers that have finished in it, so no handle is given twice.

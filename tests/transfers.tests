@@ -227,3 +227,128 @@ test "an old owner's bytes stay hidden while a transfer fills the whole frame" {
   expect mapper.begin_transfer(frame, 4000, 6, :outbound) fails :busy
   expect moved_bytes(edit mapper, transfer, 6) fails :wrong_direction
 }
+
+test "a short packet is stopped, and the rest of its range is as it was" {
+  var mapper = aliased_mapper()
+  mapper.write(Page(0), 0, "hello")
+  expect read_bytes(edit mapper, Page(1), 0, 5) == "hello"
+  transfer = mapper.begin_transfer(frame, 0, 1536, :inbound)
+  expect totals(mapper) == (2, 1, 0, 1)
+  mapper.move_in(transfer, "J")
+  expect mapper.finish_transfer(transfer) fails :unfinished
+
+  expect mapper.stop_transfer(transfer) == 1
+  expect mapper.hold(frame) == :free and mapper.access(Page(1)) == :closed
+  expect totals(mapper) == (2, 1, 0, 1)
+  expect read_bytes(edit mapper, Page(1), 0, 5) == "Jello"
+  expect totals(mapper) == (3, 1, 1, 0)
+}
+
+test "a frame can be written again once its failed save is stopped" {
+  var mapper = aliased_mapper()
+  mapper.write(Page(0), 0, "hello")
+  transfer = mapper.begin_transfer(frame, 0, 5, :outbound)
+  expect moved_bytes(edit mapper, transfer, 2) == "he"
+  expect mapper.stop_transfer(transfer) == 2
+  expect totals(mapper) == (1, 1, 0, 0)
+
+  mapper.write(Page(0), 0, "J")
+  expect read_bytes(edit mapper, Page(4), 0, 5) == "Jello"
+  expect totals(mapper) == (3, 1, 0, 1)
+}
+
+test "a transfer of a whole frame is stopped after three sectors of eight" {
+  var mapper = aliased_mapper()
+  transfer = mapper.begin_transfer(frame, 0, 4096, :inbound)
+  for _ in 0..3 { mapper.move_in(transfer, [7; 512]) }
+  expect mapper.stop_transfer(transfer) == 1536
+  expect read_bytes(edit mapper, Page(0), 1535, 2) == [7, 0]
+  expect totals(mapper) == (1, 0, 0, 0)
+}
+
+test "a stopped transfer's range can be tried again, while the frame's other transfer goes on" {
+  var mapper = aliased_mapper()
+  first = mapper.begin_transfer(frame, 0, 512, :inbound)
+  second = mapper.begin_transfer(frame, 512, 512, :inbound)
+  mapper.move_in(first, "ab")
+  expect mapper.stop_transfer(first) == 2
+  expect mapper.hold(frame) == :held(:inbound, 1)
+  expect read_bytes(edit mapper, Page(0), 0, 1) fails :busy
+
+  expect mapper.begin_transfer(frame, 2, 511, :inbound) fails :busy
+  retry = mapper.begin_transfer(frame, 2, 510, :inbound)
+  mapper.move_in(retry, "c")
+  expect mapper.stop_transfer(retry) == 1
+  expect mapper.stop_transfer(second) == 0
+  expect mapper.hold(frame) == :free
+  expect read_bytes(edit mapper, Page(0), 0, 4) == [u8('a'), 'b', 'c', 0]
+  expect totals(mapper) == (1, 0, 0, 0)
+}
+
+test "a late interrupt can't use its stopped transfer's handle, or stop a finished one" {
+  var mapper = aliased_mapper()
+  first = mapper.begin_transfer(frame, 0, 1, :inbound)
+  mapper.move_in(first, "a")
+  expect mapper.stop_transfer(first) == 1
+
+  second = mapper.begin_transfer(frame, 0, 1, :inbound)
+  expect mapper.move_in(first, "x") fails :no_such_transfer
+  expect moved_bytes(edit mapper, first, 1) fails :no_such_transfer
+  expect mapper.finish_transfer(first) fails :no_such_transfer
+  expect mapper.stop_transfer(first) fails :no_such_transfer
+  expect mapper.bytes_left(first) fails :no_such_transfer
+  expect mapper.bytes_left(second) == 1
+
+  mapper.move_in(second, "b")
+  mapper.finish_transfer(second)
+  expect mapper.stop_transfer(second) fails :no_such_transfer
+  expect read_bytes(edit mapper, Page(0), 0, 1) == "b"
+}
+
+test "a frame whose owner has left can be reused once its save is stopped" {
+  var mapper = aliased_mapper()
+  mapper.write(Page(0), 0, "hello")
+  transfer = mapper.begin_transfer(frame, 0, 5, :outbound)
+  mapper.unmap_all(frame)
+  expect mapper.reuse(Page(2), frame) fails :busy
+
+  expect mapper.stop_transfer(transfer) == 0
+  mapper.reuse(Page(2), frame)
+  expect read_bytes(edit mapper, Page(2), 0, 4096) == [0; 4096]
+  expect totals(mapper) == (2, 1, 0, 0)
+}
+
+test "a stopped transfer gives up its place among the 256" {
+  var mapper = aliased_mapper(), handles = List<Transfer>()
+  for _ in 0..256 { handles.push(mapper.begin_transfer(frame, 0, 1, :outbound)) }
+  expect mapper.begin_transfer(Frame(1), 0, 1, :outbound) fails :too_many_transfers
+
+  transfer = handles[each(0, 100, 255)]
+  expect mapper.stop_transfer(transfer) == 0
+  expect mapper.hold(frame) == :held(:outbound, 255)
+  expect mapper.begin_transfer(Frame(1), 0, 1, :outbound) != transfer
+}
+
+test "stopping a transfer of a whole frame keeps the latest write to the part it didn't reach" {
+  var mapper = aliased_mapper()
+  mapper.write(Page(0), 0, "hello")
+  transfer = mapper.begin_transfer(frame, 0, page_size, :inbound)
+  mapper.move_in(transfer, "J")
+  before = mapper.counts()
+  expect mapper.stop_transfer(transfer) == 1
+  expect mapper.counts() == before
+  expect read_bytes(edit mapper, each(Page(0), Page(1)), 0, 5) == "Jello"
+  expect device_bytes(edit mapper, 0, 5) == "Jello"
+}
+
+test "stopping a transfer of a reused frame doesn't uncover its old owner's bytes" {
+  var mapper = aliased_mapper()
+  mapper.device_write(frame, 4000, "secret")
+  mapper.reuse(Page(2), frame)
+  transfer = mapper.begin_transfer(frame, 0, page_size, :inbound)
+  moved = each(0, 60, 4000)
+  mapper.move_in(transfer, List.filled(moved, u8(7)))
+  expect mapper.stop_transfer(transfer) == moved
+  expect read_bytes(edit mapper, Page(2), 4000, 6) == [0; 6]
+  expect device_bytes(edit mapper, 4000, 6) == [0; 6]
+}
