@@ -45,8 +45,9 @@ type Step =
   | begin(FrameNumber, Span, Direction)
   | move(Pick, Direction, Piece)
   | finish(Pick)
+  | stop(Pick)
 
-// A transfer that has begun.
+// A transfer that has begun. One that was stopped counts as finished.
 type Job {
   frame: Frame,
   span: Span,
@@ -139,6 +140,11 @@ fn Model.run(edit self, step: Step, edit buffer: [u8]) {
       edit job = @jobs[@picked(pick)]
       if job.is_finished { fail Refusal.no_such_transfer }
       if job.moved < job.span.size { fail Refusal.unfinished }
+      job.is_finished = true
+    }
+    :stop(pick) => {
+      edit job = @jobs[@picked(pick)]
+      if job.is_finished { fail Refusal.no_such_transfer }
       job.is_finished = true
     }
   }
@@ -315,7 +321,7 @@ fn Model.flush_eagerly(edit self, frame: Frame) {
   @eager_machine.flush(frame, Int(page) % @colors)
 }
 
-// The model only says which transfer a step picks, and how large its piece is.
+// The model only says which transfer a step picks, how large its piece is, and what it has moved.
 fn run(
   edit mapper: Mapper,
   edit handles: List<Transfer>,
@@ -346,6 +352,11 @@ fn run(
       }
     }
     :finish(pick) => mapper.finish_transfer(handles[model.picked(pick)])
+    :stop(pick) => {
+      number = model.picked(pick)
+      moved = mapper.stop_transfer(handles[number])
+      expect moved == model.jobs[number].moved
+    }
   }
 }
 
@@ -490,6 +501,19 @@ test "long runs agree while several devices move their bytes among the other cal
   var rng = random.new(each(0..3)), steps = List<Step>()
   for _ in 0..4000 {
     steps.push(if rng.chance(0.5) { random_transfer_step(edit rng) } else { random_step(edit rng) })
+  }
+
+  expect_agreement(each_geometry(), steps)
+}
+
+test "long runs agree when transfers are also stopped, at any point" {
+  var rng = random.new(each(0..3)), steps = List<Step>()
+  for _ in 0..4000 {
+    steps.push(match rng.below(20) {
+      0 => :stop(u8(rng.below(4)))
+      1..=9 => random_transfer_step(edit rng)
+      else => random_step(edit rng)
+    })
   }
 
   expect_agreement(each_geometry(), steps)
