@@ -1,11 +1,12 @@
 // Shows the hazard on the bare machine, and then follows one frame through a small kernel's day,
-// and through a long read from a disk.
+// through a long read from a disk, and through a packet that comes up short.
 import vcache { Frame, Geometry, Mapper, Page, Refusal, page_size }
 import ../machine { Entry, Machine }
 
 const geometry = Geometry { pages: 64, frames: 8, colors: 4 }
 const frame = Frame(3)
 const sector_size = 512
+const max_packet_size = 1536
 
 // With four colors, the editor's and the viewer's pages land on the same cache positions.
 const editor = Page(16)
@@ -41,6 +42,7 @@ fn main() {
   report(mapper, "the frame's next owner reads", word)
 
   show_a_long_transfer(edit mapper)
+  show_a_short_packet(edit mapper)
 }
 
 fn show_a_long_transfer(edit mapper: Mapper) {
@@ -59,6 +61,20 @@ fn show_a_long_transfer(edit mapper: Mapper) {
   mapper.finish_transfer(transfer)
   mapper.read(newcomer, 0, edit word)
   report(mapper, "at the end, its owner reads", word)
+}
+
+fn show_a_short_packet(edit mapper: Mapper) {
+  Console.print("\nWhen a packet is shorter than the {max_packet_size} bytes that were set aside:")
+  transfer = mapper.begin_transfer(frame, 0, max_packet_size, :inbound)
+  mapper.move_in(transfer, "hello".pad_end(60))
+  attempt("finishing", () => mapper.finish_transfer(transfer))
+
+  length = mapper.stop_transfer(transfer)
+  Console.print("  stopping says that {length} bytes came")
+
+  var word = [u8(0); 5]
+  mapper.read(newcomer, 0, edit word)
+  report(mapper, "the frame's owner then reads", word)
 }
 
 fn attempt(name: Str, call: fn() fails Refusal) {

@@ -21,5 +21,10 @@ test "the demo shows the hazard, and then the layer preventing it" {
       finishing is refused: the transfer still has bytes to move
       at the end, its owner reads    'paged'  flushes 3, purges 2, saved 2
 
+    When a packet is shorter than the 1536 bytes that were set aside:
+      finishing is refused: the transfer still has bytes to move
+      stopping says that 60 bytes came
+      the frame's owner then reads   'hello'  flushes 3, purges 3, saved 2
+
     """
 }
