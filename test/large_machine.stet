@@ -18,6 +18,10 @@ fn main() {
   keep_every_transfer_going(edit mapper)
   if Clock.monotonic() - transfers_start > 15s { panic("transfers are slow on a large machine") }
 
+  stops_start = Clock.monotonic()
+  stop_transfers_short(edit mapper)
+  if Clock.monotonic() - stops_start > 15s { panic("stopping is slow on a large machine") }
+
   counts = mapper.counts()
   Console.print("{counts.flushes_saved()} of {counts.eager_flushes} flushes saved")
 }
@@ -111,6 +115,29 @@ fn keep_every_transfer_going(edit mapper: Mapper) {
   })
 
   timed("transfer, with no others", 16 * pages, n => fill_word(edit mapper, crowded, n))
+}
+
+// This takes about a second too, unless stopping searches the frames or the pages.
+fn stop_transfers_short(edit mapper: Mapper) {
+  timed("write, and stop a transfer of the whole frame", frames, n => {
+    mapper.write(Page(n), 4092, n.le_bytes())
+    fill_word_and_stop(edit mapper, Frame(n), n)
+    check_word(edit mapper, Page(n), n)
+
+    var last = [u8(0); 4]
+    mapper.read(Page(n), 4092, edit last)
+    if last != n.le_bytes() {
+      panic("a stopped transfer lost a write that it didn't reach")
+    }
+  })
+
+  timed("stopped transfer", 16 * pages, n => fill_word_and_stop(edit mapper, Frame(frames - 1), n))
+}
+
+fn fill_word_and_stop(edit mapper: Mapper, frame: Frame, word: u32) {
+  transfer = mapper.begin_transfer(frame, 0, 4096, :inbound)
+  mapper.move_in(transfer, word.le_bytes())
+  if mapper.stop_transfer(transfer) != 4 { panic("stopping miscounted the bytes moved") }
 }
 
 fn fill_word(edit mapper: Mapper, frame: Frame, word: u32) {
