@@ -43,8 +43,10 @@ spec fn frame_of(mapper: Mapper, call: Call) -> Frame {
     :map(_, frame, _) | :unmap_all(frame) | :reuse(_, frame) => frame
     :device_read(frame, _, _) | :device_write(frame, _, _) => frame
     :begin_transfer(frame, _, _, _) => frame
-    :move_out(transfer, _) | :move_in(transfer, _) | :finish_transfer(transfer) =>
-      mapper.progress(transfer)?.frame else Frame(0)
+    :move_out(transfer, _)
+      | :move_in(transfer, _)
+      | :finish_transfer(transfer)
+      | :stop_transfer(transfer) => mapper.progress(transfer)?.frame else Frame(0)
     :unmap(page) | :protect(page, _) | :read(page, _, _) | :write(page, _, _) =>
       mapper.mapping(page)?.frame else Frame(0)
   }

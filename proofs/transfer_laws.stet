@@ -16,15 +16,16 @@ pub fn bytes_delivered(
   claim if succeeds { (old mapper).holds(frame, offset, result.1) }
   claim if succeeds {
     result.1.size == length - (mapper.progress(result.0)?.bytes_left() else 0)
+      or (result.1.size < length and mapper.is_finished(result.0) and stops(calls, result.0))
   }
 
   transfer = mapper.begin_transfer(frame, offset, length, :outbound)
   var delivered = List<u8>()
-  for call in calls {
+  for done, call in calls {
     // Each piece is right because the frame can't change until the transfer is finished.
     invariant (old mapper).holds(frame, offset, delivered)
     invariant if mapper.is_finished(transfer) {
-      delivered.size == length
+      delivered.size == length or (delivered.size < length and stops(calls[..done], transfer))
     } else {
       has_moved(mapper, transfer, frame, :outbound, offset, length, delivered.size)
     }
@@ -38,19 +39,21 @@ pub fn bytes_delivered(
   (transfer, delivered)
 }
 
-// When an inbound transfer finishes, its range holds exactly what its device wrote. It begins one,
-// and makes the calls. If one of them finishes it, it stops and returns all that was moved by it.
+// When an inbound transfer ends, its range holds exactly what its device wrote, which is all of it
+// unless it was stopped. It begins one, and makes the calls until one of them ends it. Then it
+// returns the handle and all that was moved by it.
 pub fn bytes_received(
   edit mapper: Mapper,
   frame: Frame,
   offset: Int,
   length: Int,
   calls: [Call],
-) -> List<u8>? {
+) -> (Transfer, List<u8>)? {
   proved require mapper.is_coherent()
   claim succeeds == ((old mapper).reason_not_to_begin(frame, :inbound, offset, length) is none)
-  claim if succeeds and result is some(bytes) {
-    bytes.size == length and mapper.holds(frame, offset, bytes)
+  claim if succeeds and result is some((transfer, bytes)) {
+    (bytes.size == length or (bytes.size < length and stops(calls, transfer)))
+      and mapper.holds(frame, offset, bytes)
   }
 
   claim if succeeds and result is none { mapper.holders(frame, :inbound) > 0 }
@@ -64,7 +67,7 @@ pub fn bytes_received(
     invariant has_moved(mapper, transfer, frame, :inbound, offset, length, received.size)
 
     received.extend(piece_moved(edit mapper, call, transfer))
-    if mapper.progress(transfer) is none { return received }
+    if mapper.progress(transfer) is none { return (transfer, received) }
   }
 
   none
@@ -116,7 +119,10 @@ fn piece_moved(edit mapper: Mapper, call: Call, transfer: Transfer) -> List<u8> 
         and after.start == before.start
         and after.end == before.end
         and after.next == before.next + result.size
-      none => mapper.is_finished(transfer) and before.next == before.end and result.size == 0
+      none => mapper.is_finished(transfer)
+        and result.size == 0
+        and (call == :stop_transfer(transfer)
+          or (call == :finish_transfer(transfer) and before.next == before.end))
     }
   }
 
@@ -139,6 +145,10 @@ fn piece_moved(edit mapper: Mapper, call: Call, transfer: Transfer) -> List<u8> 
     :move_in(mover, bytes) if mover == transfer => bytes
     else => []
   }
+}
+
+spec fn stops(calls: [Call], transfer: Transfer) -> Bool {
+  any call in calls { call == :stop_transfer(transfer) }
 }
 
 // Whether a transfer of this range is unfinished, and has moved `moved` bytes.
