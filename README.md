@@ -32,6 +32,7 @@ For a longer tour, run `stet build demo/main.stet -o tmp/demo && tmp/demo`.
 | `read`, `write` | Have the processor access a range inside one page, and handle its fault. |
 | `device_read`, `device_write` | Have a device access a range inside one frame, in an *instant transfer*. |
 | `begin_transfer`, `move_out`, `move_in`, `finish_transfer` | Have a device access such a range in pieces, while other calls go on. |
+| `stop_transfer` | Ends such a transfer where it stands, and returns how many bytes it had moved. |
 | `bytes_left`, `hold` | Say what a transfer has yet to move, and whether a frame is `:free` or `:held(direction, count)`. |
 | `reuse` | Takes a frame from its old aliases, and maps it for a new owner, full of zeros. |
 | `mapping`, `status` | Say what a page is mapped to, and what a color may hold of a frame. |
@@ -51,8 +52,8 @@ mapper.finish_transfer(transfer)
 ```
 
 The device writes the frame by `move_in` in an `:inbound` transfer, and reads it by `move_out` in an
-`:outbound` one. Beginning does all the cleaning that an instant transfer would. From then until
-it's finished, the transfer *holds* its whole frame, and these are refused as `busy`:
+`:outbound` one. Beginning does all of its cleaning. From then until it's finished or stopped, the
+transfer is *unfinished* and *holds* its whole frame, and these are refused as `busy`:
 
 | Held | Busy | Still allowed |
 |-|-|-|
@@ -60,15 +61,24 @@ it's finished, the transfer *holds* its whole frame, and these are refused as `b
 | inbound | `read`, `write`, outbound transfers, `reuse`, inbound transfers that overlap the range of an unfinished one | other inbound transfers |
 
 The table covers instant transfers too. Mappings can always be changed, and that never ends a hold.
-A Mapper can have `max_transfers` unfinished transfers, which is 256. There's no way to abandon one,
-so a driver whose device fails has to move the rest of the bytes itself. Use a handle only with the
+A Mapper can have `max_transfers` unfinished transfers, which is 256. Use a handle only with the
 Mapper that it came from.
+
+`finish_transfer` refuses a transfer that has bytes left. For a short packet or a device that has
+failed, use `stop_transfer`. The bytes that have moved stay, and the rest of the range is as it was.
+
+```stet
+transfer = mapper.begin_transfer(Frame(3), 0, 1536, :inbound)
+mapper.move_in(transfer, packet)
+length = mapper.stop_transfer(transfer)  // It's packet.size.
+```
 
 | Call | Its refusals, in order |
 |-|-|
 | `begin_transfer` | `no_such_frame`, `outside_page`, `no_bytes`, `busy`, `too_many_transfers` |
 | `move_out`, `move_in` | `no_such_transfer`, `wrong_direction`, `past_end` |
 | `finish_transfer` | `no_such_transfer`, `unfinished` |
+| `stop_transfer` | `no_such_transfer` |
 
 ## The machine
 It has one processor, one address space, pages of 4,096 bytes and lines of 32. Its cache is
@@ -94,7 +104,8 @@ Each frame has two bits for each color:
 | stale | outdated lines | only fault | It's purged. | |
 
 A write of a whole page needs none of the old bytes, so it purges another color's dirty lines and
-writes over its own stale ones. That's how `reuse` gets rid of the old owner's lines.
+writes over its own stale ones. That's how `reuse` gets rid of the old owner's lines. A transfer that
+takes time may be stopped short, so it flushes dirty lines even if its range is the whole frame.
 
 The cache state is 2 bytes a frame. The reverse map, which finds the aliases to withdraw, adds 8
 bytes a frame and 16 a virtual page, beside 2 for that page's permission. The count of savings adds
@@ -104,7 +115,8 @@ With a million aliases of one frame, test/large_machine.stet has timed an access
 fault at 12 ns, and a write and an unaligned read, with their cleaning, at 100 ns. A fault takes
 longer for each open alias that it closes, so one that closed 900,000 of them took 2 ms. Beginning a
 transfer closes aliases in the same way, and searches the table's 256 places. Beginning, moving and
-finishing a small one took 15 ns alone, and 350 ns beside 255 others of its frame.
+finishing a small one took 15 ns alone, and 350 ns beside 255 others of its frame. Stopping
+takes about as long as finishing.
 
 ## What's proved
 These hold on the invented machine, for every geometry and every sequence of a Mapper's calls. Those
@@ -135,13 +147,16 @@ that take several calls are stated in proved.stet and proofs/transfer_laws.stet.
   its range, and last a hold. Calls are busy exactly as the table of holds says, and a long
   transfer's calls are refused exactly as their table says.
 - An outbound transfer delivers exactly the bytes that its range had when it began, whatever calls
-  come between its pieces.
-- When an inbound transfer finishes, its range holds exactly what its device wrote. It has changed
-  no other byte, and no call has read the frame meanwhile.
+  come between its pieces. It delivers all of them, unless it's stopped.
+- When an inbound transfer is finished or stopped, the part that it has moved holds exactly what its
+  device wrote. It has changed no other byte, and no call has read the frame meanwhile.
+- Stopping returns exactly the number of bytes that the transfer moved. It gives up that transfer's
+  hold, range and place, and leaves every other transfer as it was.
 - A frame is held exactly while it has an unfinished transfer, and `hold` counts those. A held frame
   is never reused, and none of its pages reports access that the hold would refuse.
-- Beginning a transfer changes statuses, access and counts exactly as an instant one would. Moving
-  and finishing change none of them, and a finished transfer's handle is never good again.
+- Beginning a transfer changes statuses, access and counts exactly as an instant one of less than a
+  whole frame would. Moving, finishing and stopping change none of them, and a finished or stopped
+  transfer's handle is never good again.
 - Every call that changes a Mapper ends, and allocates nothing. None panics, unless a count passes
   2^56.
 
@@ -152,7 +167,8 @@ that take several calls are stated in proved.stet and proofs/transfer_laws.stet.
 - `reuse` hides the old owner's bytes from every call, but doesn't wipe them from physical memory at
   once. To do that, follow it with a device's read of at least one byte, or use `unmap_all` and a
   device's write of the whole frame. Either way, stale lines that no call can read may still hold
-  them. Unmapping a frame and mapping it again hides nothing.
+  them. Unmapping a frame and mapping it again hides nothing, and a transfer that's stopped hides
+  only the bytes that it reached.
 - Whether a cleaning is needed is judged by the statuses, which say what a color *may* hold. A color
   is still flushed or purged if other frames have already evicted all of its lines.
 - To the proofs, the eager layer is only a rule for counting, which NOTES.md gives.
@@ -166,10 +182,11 @@ that take several calls are stated in proved.stet and proofs/transfer_laws.stet.
   test/private_machine.sh checks that it still does.
 
 tests/model.tests also compares generated runs with a plain model. After each call, it checks the
-bytes read, the refusal, all four counts, every mapping, status, hold and page's access, and what
-each transfer has left. Nothing checks the timings above, but test/large_machine.stet fails if its
-calls on the million aliases take 15 seconds, as they would if each searched them. Its 18 million
-transfers have the same limit, to catch a search of the frames or pages.
+bytes read, the refusal, all four counts, every mapping, status, hold and page's access, what each
+transfer has left, and what stopping returns. Nothing checks the timings above, but
+test/large_machine.stet fails if its calls on the million aliases take 15 seconds, as they would if
+each searched them. Its 18 million finished transfers have the same limit, to catch a search of the
+frames or pages, and so do its 17 million stopped ones.
 
 ## What's checked at run time
 The bare machine checks its pages, frames, colors and ranges, and panics on a bad one.
