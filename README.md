@@ -104,8 +104,8 @@ Each frame has two bits for each color:
 | stale | outdated lines | only fault | It's purged. | |
 
 A write of a whole page needs none of the old bytes, so it purges another color's dirty lines and
-writes over its own stale ones. That's how `reuse` gets rid of the old owner's lines. A transfer that
-takes time may be stopped short, so it flushes dirty lines even if its range is the whole frame.
+writes over its own stale ones. That's how `reuse` gets rid of the old owner's lines. But a long
+transfer may be stopped short, so it flushes dirty lines even if its range is the whole frame.
 
 The cache state is 2 bytes a frame. The reverse map, which finds the aliases to withdraw, adds 8
 bytes a frame and 16 a virtual page, beside 2 for that page's permission. The count of savings adds
