@@ -121,54 +121,69 @@ takes about as long as finishing.
 ## What's proved
 These hold on the invented machine, for every geometry and every sequence of a Mapper's calls. Those
 that take several calls are stated in proved.stet and proofs/transfer_laws.stet.
+
+Aliases are *aligned* if they have the same color. One is *closed* if any use of it would fault. To
+*clean* is to flush or purge. A *long* transfer is one that's made by `begin_transfer`.
+
+**Bytes**
 - A read through any alias, or by a device, sees the latest write.
-- Aligned aliases never cause a flush or a purge between them, whatever else reads their frame or
-  uses other frames. After a device or another color writes to it, only their first use may clean.
-- `reuse` writes none of the old owner's dirty bytes to memory, and leaves none in the cache. The
-  frame then reads as zeros, and has just the one alias.
+- After `reuse`, the frame reads as zeros, and has just the one alias. `reuse` writes none of the
+  old owner's dirty bytes to memory, and leaves none in the cache.
 - After an instant transfer of at least one byte, physical memory has the latest bytes of that whole
   frame.
+
+**Costs.** Here, beginning an inbound transfer counts as a device's write, even if the transfer is
+stopped before it moves a byte.
+- Aligned aliases never cause a flush or a purge between them, whatever else reads their frame or
+  uses other frames. After a device or another color writes to it, only their first use may clean.
 - Each read, write, transfer and `reuse` makes exactly the flushes and purges that are described
   under "How it works", and leaves exactly those statuses. So a device's read of a clean frame
   cleans nothing.
-- A read or a write cleans nothing unless it faults. It faults once if its page lacks the access,
-  and otherwise not at all. `map`, `unmap`, `protect` and `unmap_all` clean nothing.
+- `map`, `unmap`, `protect` and `unmap_all` clean nothing.
+- A read or a write faults once if its page lacks the access, and otherwise not at all. It cleans
+  nothing unless it faults.
+- `status` gives the status that the layer acts on. A read or a write cleans nothing at a color that
+  it calls clean or dirty, even through a new alias.
 - An alias is closed only when it's unmapped, or its color becomes stale or empty. So one that has
   read a clean frame can read it again with no fault, until it's unmapped or the frame is written.
 - A read never takes access from its own page. If it faults at a dirty color, the page can then
   write with no second fault, provided that its mapping permits writing.
-- `status` gives the status that the layer acts on, and a new alias costs no flush or purge at a
-  color that it calls clean or dirty.
 - Each call adds to the counts exactly its own faults, flushes and purges, and the flush that the
   eager layer would have made, if any. The count of flushes saved is never negative.
-- An access inside a page succeeds exactly when its mapping permits it and it isn't busy. A refused
-  call, or an access of no bytes, leaves the Mapper and the caller's buffer as they were.
-- A refusal names what's wrong with the call: its page or frame first, then the page's mapping, then
-  its range, and last a hold. Calls are busy exactly as the table of holds says, and a long
-  transfer's calls are refused exactly as their table says.
+
+**Long transfers**
 - An outbound transfer delivers exactly the bytes that its range had when it began, whatever calls
   come between its pieces. It delivers all of them, unless it's stopped.
 - When an inbound transfer is finished or stopped, the part that it has moved holds exactly what its
   device wrote. It has changed no other byte, and no call has read the frame meanwhile.
 - Stopping returns exactly the number of bytes that the transfer moved. It gives up that transfer's
-  hold, range and place, and leaves every other transfer as it was.
+  hold, its range and its place among the 256, and leaves every other transfer as it was.
+- A finished or stopped transfer's handle is never good again on that Mapper.
 - A frame is held exactly while it has an unfinished transfer, and `hold` counts those. A held frame
   is never reused, and none of its pages reports access that the hold would refuse.
 - Beginning a transfer changes statuses, access and counts exactly as an instant one of less than a
-  whole frame would. Moving, finishing and stopping change none of them, and a finished or stopped
-  transfer's handle is never good again.
+  whole frame would. Moving, finishing and stopping change none of them.
+
+**Refusals and limits**
+- A read or a write inside a page succeeds exactly when its mapping permits it and it isn't busy.
+- A refused call, or an access of no bytes, leaves the Mapper and the caller's buffer as they were.
+- A refusal names what's wrong with the call: its page or frame first, then the page's mapping, then
+  its range, and then a hold. The two tables under "Transfers that take time" are followed exactly.
 - Every call that changes a Mapper ends, and allocates nothing. None panics, unless a count passes
   2^56.
 
 ### Where the proofs stop
-- They're about a Mapper. The bare machine keeps none of these rules. `frame_state` is proved to
-  plan just what a use needs, but a kernel that uses it alone has to carry out each plan, and keep
-  its own holds.
-- `reuse` hides the old owner's bytes from every call, but doesn't wipe them from physical memory at
-  once. To do that, follow it with a device's read of at least one byte, or use `unmap_all` and a
-  device's write of the whole frame. Either way, stale lines that no call can read may still hold
-  them. Unmapping a frame and mapping it again hides nothing, and a transfer that's stopped hides
-  only the bytes that it reached.
+- `reuse` hides an old owner's bytes from every call. Unmapping a frame and mapping it again hides
+  nothing, and a device hides only the bytes that it writes. So if a transfer that fills a frame for
+  a new owner may be stopped short, call `reuse` first.
+- `reuse` doesn't wipe those bytes from physical memory at once. To do that, follow it with a
+  device's read of at least one byte, or use `unmap_all` and a device's write of the whole frame.
+  Either way, stale lines that no call can read may still hold them.
+- A Mapper can't tell another Mapper's handle from its own. It may accept one, and move or end the
+  wrong transfer.
+- The proofs are about a Mapper, and the bare machine keeps none of these rules. `frame_state` is
+  proved to plan just what a use needs. A kernel that uses it alone has to carry out each plan, keep
+  its own holds, and ask for `:write`, not `:overwrite`, if a write may be stopped short.
 - Whether a cleaning is needed is judged by the statuses, which say what a color *may* hold. A color
   is still flushed or purged if other frames have already evicted all of its lines.
 - To the proofs, the eager layer is only a rule for counting, which NOTES.md gives.
@@ -190,3 +205,6 @@ frames or pages, and so do its 17 million stopped ones.
 
 ## What's checked at run time
 The bare machine checks its pages, frames, colors and ranges, and panics on a bad one.
+
+It's also a panic to ask for a color outside 0 to 7, or for a `Geometry` that doesn't have 1, 2, 4
+or 8 colors.
