@@ -46,3 +46,50 @@ fault again "until it's unmapped or the frame is written". Page 0 reads. Begin i
 stop, which returns 0. Nothing has been written, but page 0's next read faults and purges. The
 tickets ask for that, and the claims count the beginning as a write, so it's the words that were
 loose. The rule about aligned aliases had the same gap.
+
+## 2027-01-08, of f1ef815
+**No bug was found.** This review looked where the one above didn't, and left what README.md calls
+proved alone, as its issue asked.
+
+### What I tried
+All of it was from a new project that got the package by `stet add`, as README.md says to.
+- Every sequence of up to six calls, out of 33, against a model with no cache. That's 185 million
+  runs, on two frames that evict each other from two colors. The calls included remapping, `reuse`,
+  writes of 4,095 and 4,096 bytes, and two transfers that share a line. The bytes, which calls were
+  refused and what stopping returned all agreed. In a scratch copy that purges when a whole-frame
+  transfer begins, the same search found a wrong read within two calls.
+- `frame_state` alone: every use from each of its 7,585 states, against README.md's table.
+- The bare machine: 4 million random calls against a model of its cache that works a byte at a time.
+  In a release, bad pages, frames, colors and ranges still panic. Only `color_of` takes any page.
+- A release of README.md's first example, `stet prove deps`, and a caller's own claim that stopping
+  returns its packet's size. The first three checks also pass as JavaScript, with runs of up to
+  three calls in the first.
+- Going round the layer, by forging a handle, printing or encoding a Mapper, or using its private
+  methods and modules. The compiler refuses each.
+- A stopped handle after its place has been used 100 million more times, a copy of a Mapper made
+  during a transfer, and machines of 10 million pages, 250,000 frames and far too many frames.
+
+### For the owner to decide
+None of these breaks a rule, but each could hurt a user. The worst is first. Unless it says
+otherwise, each starts on the same new machine as the gaps above.
+
+1. **A lost handle holds its frame for good, and README.md's example for a packet can lose one.**
+   Put that example's three lines in a function, and give it a packet of 1,537 bytes. `move_in`
+   fails with `past_end`, so the function leaves before it stops the transfer, and the handle goes
+   with it. The next packet, of 60 bytes, is busy. So are a read of frame 3 and its `reuse`, even
+   after `unmap_all`, and no call gives the handle back or stops a frame's transfers. Should the
+   example stop its transfer when a move fails, and should a kernel be able to free such a frame?
+2. **Mapping a frame for a new owner shows it the old owner's bytes.** Page 0 writes "secret".
+   `unmap_all`, and map page 2. Page 2 reads "secret". README.md says so, and `reuse` prevents it.
+3. **Going back to a saved copy of a Mapper makes a stopped handle good again.** Copy the Mapper.
+   Begin A inbound on frame 1, and stop it. Put the copy back, and begin B inbound on frame 0, of 8
+   bytes. Moving "oops" by A succeeds, and B has 4 left. This is gap 2 above, which the owner has
+   settled, but a kernel that rolls back to a checkpoint may not think of it as another Mapper.
+4. **Flushes are counted as saved among aliases that only read.** Pages 0 and 1 take turns to read,
+   1,000 times in all, and nothing is ever written. The count of flushes saved is 999. That's exact
+   for the eager layer in NOTES.md, but overstates the gain over one that lets readers share.
+5. **A fault can be slow even if it closes only one alias.** On a machine of 2 million pages and 2
+   colors, a million aligned aliases and one unaligned alias read a frame. A write through an
+   aligned one closes just the unaligned one, and takes 3 ms, where with a thousand it takes 2 µs.
+   README.md ties that cost to the aliases that a fault closes. It's paid once, and a million more
+   reads and writes took a quarter of a second at either size.
