@@ -45,10 +45,13 @@ flush.
 
 ## Transfers that take time
 ```stet
-transfer = mapper.begin_transfer(Frame(3), 0, 1024, :inbound)  // It takes an offset and a length.
-mapper.move_in(transfer, first_sector)
-mapper.move_in(transfer, second_sector)  // Any other calls can come between the pieces.
-mapper.finish_transfer(transfer)
+// Loads two sectors from a disk.
+pub fn load_sectors(edit mapper: Mapper, frame: Frame, first: [u8], second: [u8]) {
+  transfer = mapper.begin_transfer(frame, 0, 1024, :inbound)  // It takes an offset and a length.
+  mapper.move_in(transfer, first)
+  mapper.move_in(transfer, second)  // Any other calls can come between the pieces.
+  mapper.finish_transfer(transfer)
+}
 ```
 
 The device writes the frame by `move_in` in an `:inbound` transfer, and reads it by `move_out` in an
@@ -68,9 +71,12 @@ Mapper that it came from.
 failed, use `stop_transfer`. The bytes that have moved stay, and the rest of the range is as it was.
 
 ```stet
-transfer = mapper.begin_transfer(Frame(3), 0, 1536, :inbound)
-mapper.move_in(transfer, packet)
-length = mapper.stop_transfer(transfer)  // It's packet.size.
+// Receives a packet, and returns its length.
+pub fn receive_packet(edit mapper: Mapper, frame: Frame, packet: [u8]) -> Size {
+  transfer = mapper.begin_transfer(frame, 0, 1536, :inbound)
+  mapper.move_in(transfer, packet)
+  mapper.stop_transfer(transfer)
+}
 ```
 
 | Call | Its refusals, in order |
