@@ -1,8 +1,9 @@
 // The rules of SPEC.md and NOTES.md, each as a claim about a run of real calls. The package's users
 // can't import this file.
 
-part proofs/savings, proofs/transfer_laws
+part proofs/example_laws, proofs/savings, proofs/transfer_laws
 
+import ./examples/readme
 import ./frame_state { Action, Agent }
 import ./internal/units { one_if }
 import ./vcache {

@@ -37,3 +37,23 @@ test "a packet that's too long is refused, and the next ones arrive" {
     expect mapper.hold(frame) == :free
   }
 }
+
+test "a refused packet leaves the frame's other transfer going" {
+  var mapper = aliased_mapper()
+  other = mapper.begin_transfer(Frame(3), 2048, 8, :inbound)
+  expect receive_packet(edit mapper, Frame(3), [8; 1537]) fails :past_end
+  expect mapper.hold(Frame(3)) == :held(:inbound, 1) and mapper.bytes_left(other) == 8
+}
+
+test "a disk's sectors are refused unless they fit exactly, and the frame is free either way" {
+  var mapper = aliased_mapper()
+  first = List.filled(each(0, 511, 512, 513, 1025), u8(7))
+  second = List.filled(each(0, 511, 512, 513, 1025), u8(8))
+  match first.size + second.size {
+    0..=1023 => expect load_sectors(edit mapper, Frame(0), first, second) fails :unfinished
+    1024 => expect load_sectors(edit mapper, Frame(0), first, second) succeeds
+    else => expect load_sectors(edit mapper, Frame(0), first, second) fails :past_end
+  }
+
+  expect mapper.hold(Frame(0)) == :free
+}

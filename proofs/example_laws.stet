@@ -1,0 +1,31 @@
+// The rules for a kernel that follows README.md's examples. Each runs one example, on any Mapper
+// and with any bytes.
+part of proved
+
+// The packet example reports a packet that doesn't fit, and never leaves its transfer unfinished.
+pub fn packet_received(edit mapper: Mapper, frame: Frame, packet: [u8]) -> Size {
+  claim has_same_unfinished(mapper, old mapper)
+  claim if (old mapper).reason_not_to_begin(frame, :inbound, 0, 1536) is none {
+    if packet.size <= 1536 { succeeds and result == packet.size } else { fails :past_end }
+  }
+
+  readme.receive_packet(edit mapper, frame, packet)
+}
+
+// Nor does the disk example, whether the disk gives too many bytes or too few.
+pub fn sectors_loaded(edit mapper: Mapper, frame: Frame, first: [u8], second: [u8]) {
+  claim has_same_unfinished(mapper, old mapper)
+  claim if (old mapper).reason_not_to_begin(frame, :inbound, 0, 1024) is none {
+    succeeds == (first.size + second.size == 1024)
+  }
+
+  readme.load_sectors(edit mapper, frame, first, second)
+}
+
+// Whether just the same transfers are unfinished, each where it was, and with the same holds.
+spec fn has_same_unfinished(after: Mapper, before: Mapper) -> Bool {
+  (every transfer: Transfer { after.progress(transfer) == before.progress(transfer) })
+    and every frame: Frame, direction: Direction {
+      after.holders(frame, direction) == before.holders(frame, direction)
+    }
+}
