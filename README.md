@@ -48,9 +48,14 @@ flush.
 // Loads two sectors from a disk.
 pub fn load_sectors(edit mapper: Mapper, frame: Frame, first: [u8], second: [u8]) {
   transfer = mapper.begin_transfer(frame, 0, 1024, :inbound)  // It takes an offset and a length.
-  mapper.move_in(transfer, first)
-  mapper.move_in(transfer, second)  // Any other calls can come between the pieces.
-  mapper.finish_transfer(transfer)
+  {
+    mapper.move_in(transfer, first)
+    mapper.move_in(transfer, second)  // Any other calls can come between the pieces.
+    mapper.finish_transfer(transfer)
+  } catch refusal {
+    _ = mapper.stop_transfer(transfer)  // Without this, the frame would stay busy.
+    fail refusal
+  }
 }
 ```
 
@@ -69,12 +74,17 @@ Mapper that it came from.
 
 `finish_transfer` refuses a transfer that has bytes left. For a short packet or a device that has
 failed, use `stop_transfer`. The bytes that have moved stay, and the rest of the range is as it was.
+A refused move or finish doesn't end its transfer, so stop that before you pass the refusal on.
 
 ```stet
 // Receives a packet, and returns its length.
 pub fn receive_packet(edit mapper: Mapper, frame: Frame, packet: [u8]) -> Size {
   transfer = mapper.begin_transfer(frame, 0, 1536, :inbound)
-  mapper.move_in(transfer, packet)
+  mapper.move_in(transfer, packet) catch refusal {
+    _ = mapper.stop_transfer(transfer)
+    fail refusal
+  }
+
   mapper.stop_transfer(transfer)
 }
 ```

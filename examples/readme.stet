@@ -17,14 +17,23 @@ fn main() {
 // Loads two sectors from a disk.
 pub fn load_sectors(edit mapper: Mapper, frame: Frame, first: [u8], second: [u8]) {
   transfer = mapper.begin_transfer(frame, 0, 1024, :inbound)  // It takes an offset and a length.
-  mapper.move_in(transfer, first)
-  mapper.move_in(transfer, second)  // Any other calls can come between the pieces.
-  mapper.finish_transfer(transfer)
+  {
+    mapper.move_in(transfer, first)
+    mapper.move_in(transfer, second)  // Any other calls can come between the pieces.
+    mapper.finish_transfer(transfer)
+  } catch refusal {
+    _ = mapper.stop_transfer(transfer)  // Without this, the frame would stay busy.
+    fail refusal
+  }
 }
 
 // Receives a packet, and returns its length.
 pub fn receive_packet(edit mapper: Mapper, frame: Frame, packet: [u8]) -> Size {
   transfer = mapper.begin_transfer(frame, 0, 1536, :inbound)
-  mapper.move_in(transfer, packet)
+  mapper.move_in(transfer, packet) catch refusal {
+    _ = mapper.stop_transfer(transfer)
+    fail refusal
+  }
+
   mapper.stop_transfer(transfer)
 }
