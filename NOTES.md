@@ -1,10 +1,7 @@
 # Notes
 
 ## Open questions
-- **May beginning an inbound transfer of a whole frame flush its dirty lines, and not purge them?**
-  Here it does, so even a kernel that stops nothing counts a flush there in place of a purge. It
-  reads the same bytes and saves as many flushes. After a purge, the part that a stopped transfer
-  didn't reach would have lost its latest write, or show a previous owner's bytes (rules 1 and 3).
+None.
 
 ## Rules that must always hold
 1. A read through any alias, or by a device, sees the latest write.
@@ -25,9 +22,14 @@
     stopped transfer is no longer unfinished, and holds nothing.
 11. A page never reports access that a hold would refuse.
 12. A finished or stopped transfer's handle is never good again on that Mapper.
-13. A transfer's calls allocate nothing, and never search all of the frames or pages.
+13. A transfer's calls and `stop_all` allocate nothing, and never search all of the frames or pages.
 14. Stopping a transfer returns exactly the number of bytes that it moved, and disturbs no other
     transfer.
+15. Any frame can be freed of its transfers without their handles. After `stop_all` it's free, and
+    none of those handles is ever good again on that Mapper.
+16. `stop_all` returns exactly how many transfers held the frame. It disturbs no other frame's
+    transfers, and changes no byte, mapping, status, access or count.
+17. A kernel that follows README.md's examples leaves no frame held when a move is refused.
 
 ## Other rules
 - Flushes saved are counted against an eager layer that lets one alias of a frame use the cache at a
