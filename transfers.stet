@@ -132,6 +132,22 @@ pub fn Mapper.stop_transfer(edit self, transfer: Transfer) -> Size fails Refusal
   progress.bytes_moved()
 }
 
+// Stops each of a frame's unfinished transfers, as `stop_transfer` would, and returns how many it
+// stopped. It needs no handles, so it can free a frame whose driver has died.
+pub fn Mapper.stop_all(edit self, frame: Frame) -> Size fails Refusal {
+  claim succeeds == (Int(frame) < @geometry().frames)
+  claim succeeds or fails :no_such_frame
+  claim if fails or not (old self).is_held(frame) { identical(self, old self) }
+  claim terminates
+  claim never panics except [increment]
+  claim never allocates
+  claim @has_same_cache_state(old self) and @has_same_memory(old self)
+  claim if succeeds { @transfers.has_removed_all(old @transfers, frame, result) }
+
+  if not @has_frame(frame) { fail :no_such_frame }
+  @transfers.remove_all(frame)
+}
+
 pub fn Mapper.bytes_left(self, transfer: Transfer) -> Size fails Refusal {
   claim match @progress(transfer) {
     some(current) => succeeds and result == current.end - current.next

@@ -352,3 +352,83 @@ test "stopping a transfer of a reused frame doesn't uncover its old owner's byte
   expect read_bytes(edit mapper, Page(2), 4000, 6) == [0; 6]
   expect device_bytes(edit mapper, 4000, 6) == [0; 6]
 }
+
+test "a dead driver's transfers are all stopped, and the bytes that they moved stay" {
+  var mapper = aliased_mapper()
+  mapper.write(Page(0), 0, "hello")
+  first = mapper.begin_transfer(frame, 0, 2, :inbound)
+  _ = mapper.begin_transfer(frame, 2, 3, :inbound)
+  mapper.move_in(first, "J")
+
+  expect mapper.stop_all(frame) == 2
+  expect mapper.hold(frame) == :free and mapper.access(Page(0)) == :closed
+  expect totals(mapper) == (1, 1, 0, 0)
+  expect read_bytes(edit mapper, Page(1), 0, 5) == "Jello"
+  expect totals(mapper) == (2, 1, 0, 0)
+}
+
+test "stopping all of a frame's transfers ends their handles, and another frame's goes on" {
+  var mapper = aliased_mapper()
+  first = mapper.begin_transfer(frame, 0, 2, :inbound)
+  elsewhere = mapper.begin_transfer(Frame(1), 0, 2, :inbound)
+  second = mapper.begin_transfer(frame, 2, 2, :inbound)
+  mapper.move_in(elsewhere, "b")
+  expect mapper.stop_all(frame) == 2
+
+  later = mapper.begin_transfer(frame, 0, 4, :inbound)
+  expect mapper.move_in(first, "x") fails :no_such_transfer
+  expect mapper.finish_transfer(first) fails :no_such_transfer
+  expect mapper.stop_transfer(second) fails :no_such_transfer
+  expect mapper.bytes_left(second) fails :no_such_transfer
+  expect mapper.bytes_left(later) == 4 and mapper.bytes_left(elsewhere) == 1
+  expect mapper.hold(Frame(1)) == :held(:inbound, 1)
+}
+
+test "a free frame has no transfers to stop, and stays as it was" {
+  var mapper = aliased_mapper()
+  mapper.write(Page(0), 0, "hello")
+  expect mapper.stop_all(frame) == 0
+  expect mapper.stop_all(each(Frame(4), Frame(0xffff_ffff))) fails :no_such_frame
+  expect mapper.access(Page(0)) == :writable
+  expect mapper.status(frame, 0) == :dirty and mapper.status(frame, 7) == :empty
+  expect totals(mapper) == (1, 0, 0, 0)
+}
+
+test "stopping all of a full table's transfers frees their frame, and all 256 places" {
+  var mapper = aliased_mapper()
+  mapper.write(Page(0), 0, "hello")
+  for _ in 0..256 { _ = mapper.begin_transfer(frame, 0, 1, :outbound) }
+  mapper.unmap_all(frame)
+  expect mapper.reuse(Page(2), frame) fails :busy
+
+  expect mapper.stop_all(frame) == 256
+  mapper.reuse(Page(2), frame)
+  expect read_bytes(edit mapper, Page(2), 0, 4096) == [0; 4096]
+  expect totals(mapper) == (2, 1, 0, 0)
+
+  for _ in 0..256 { _ = mapper.begin_transfer(Frame(1), 0, 1, :outbound) }
+  expect mapper.begin_transfer(Frame(1), 0, 1, :outbound) fails :too_many_transfers
+}
+
+test "a disk that fails halfway leaves a reused frame's new owner with zeros" {
+  var mapper = aliased_mapper()
+  mapper.write(Page(0), 512, "secret")
+  mapper.reuse(Page(2), frame)
+  transfer = mapper.begin_transfer(frame, 0, 4096, :inbound)
+  mapper.move_in(transfer, [7; 512])
+  expect mapper.stop_all(frame) == 1
+  expect read_bytes(edit mapper, Page(2), 511, 7) == [7, 0, 0, 0, 0, 0, 0]
+  expect totals(mapper) == (3, 1, 1, 0)
+}
+
+test "a disk that fails halfway leaves an unmapped frame's owner with the rest of its bytes" {
+  var mapper = aliased_mapper()
+  mapper.write(Page(0), 512, "secret")
+  mapper.unmap_all(frame)
+  transfer = mapper.begin_transfer(frame, 0, 4096, :inbound)
+  mapper.move_in(transfer, [7; 512])
+  expect mapper.stop_all(frame) == 1
+  mapper.map(Page(0), frame, :read_write)
+  expect read_bytes(edit mapper, Page(0), 511, 7) == concat([[7], "secret"])
+  expect totals(mapper) == (2, 1, 0, 0)
+}
