@@ -46,6 +46,7 @@ type Step =
   | move(Pick, Direction, Piece)
   | finish(Pick)
   | stop(Pick)
+  | stop_all(FrameNumber)
 
 // A transfer that has begun. One that was stopped counts as finished.
 type Job {
@@ -146,6 +147,12 @@ fn Model.run(edit self, step: Step, edit buffer: [u8]) {
       edit job = @jobs[@picked(pick)]
       if job.is_finished { fail Refusal.no_such_transfer }
       job.is_finished = true
+    }
+    :stop_all(number) => {
+      frame = existing(number)
+      for edit job in @jobs {
+        if job.frame == frame { job.is_finished = true }
+      }
     }
   }
 }
@@ -321,7 +328,7 @@ fn Model.flush_eagerly(edit self, frame: Frame) {
   @eager_machine.flush(frame, Int(page) % @colors)
 }
 
-// The model only says which transfer a step picks, how large its piece is, and what it has moved.
+// The model only says which transfer a step picks, how large its piece is, and what a stop returns.
 fn run(
   edit mapper: Mapper,
   edit handles: List<Transfer>,
@@ -356,6 +363,10 @@ fn run(
       number = model.picked(pick)
       moved = mapper.stop_transfer(handles[number])
       expect moved == model.jobs[number].moved
+    }
+    :stop_all(frame) => {
+      stopped = mapper.stop_all(Frame(frame))
+      expect stopped == model.holders(Frame(frame)).size
     }
   }
 }
@@ -439,7 +450,7 @@ fn expect_agreement(geometry: Geometry, steps: [Step]) {
     expect actual == expected
     expect_same_state(mapper, model)
     expect_same_transfers(mapper, handles, model)
-    if refusal is not none { expect_unchanged(mapper, before) }
+    if refusal is not none or step is :stop_all(_) { expect_unchanged(mapper, before) }
 
     (earlier, counts) = (before.counts(), mapper.counts())
     if counts.flushes + counts.purges != earlier.flushes + earlier.purges {
@@ -512,6 +523,23 @@ test "long runs agree when transfers are also stopped, at any point" {
     steps.push(match rng.below(20) {
       0 => :stop(u8(rng.below(4)))
       1..=9 => random_transfer_step(edit rng)
+      else => random_step(edit rng)
+    })
+  }
+
+  expect_agreement(each_geometry(), steps)
+}
+
+test "long runs agree when drivers die, and all of a frame's transfers are stopped" {
+  var rng = random.new(each(0..3)), steps = List<Step>()
+  for _ in 0..2000 {
+    frame = u32(rng.below(frames + 1))
+    steps.push(match rng.below(20) {
+      0..=1 => :stop_all(frame)
+      // With these as well, a frame often has several transfers to stop.
+      2..=6 => :begin(frame, Span.all[rng.below(Span.all.size)], Direction.all[rng.below(2)])
+      7 => :stop(u8(rng.below(4)))
+      8..=12 => random_transfer_step(edit rng)
       else => random_step(edit rng)
     })
   }
