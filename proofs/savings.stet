@@ -42,7 +42,7 @@ spec fn frame_of(mapper: Mapper, call: Call) -> Frame {
   match call {
     :map(_, frame, _) | :unmap_all(frame) | :reuse(_, frame) => frame
     :device_read(frame, _, _) | :device_write(frame, _, _) => frame
-    :begin_transfer(frame, _, _, _) => frame
+    :begin_transfer(frame, _, _, _) | :stop_all(frame) => frame
     :move_out(transfer, _)
       | :move_in(transfer, _)
       | :finish_transfer(transfer)

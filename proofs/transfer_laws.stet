@@ -16,7 +16,7 @@ pub fn bytes_delivered(
   claim if succeeds { (old mapper).holds(frame, offset, result.1) }
   claim if succeeds {
     result.1.size == length - (mapper.progress(result.0)?.bytes_left() else 0)
-      or (result.1.size < length and mapper.is_finished(result.0) and stops(calls, result.0))
+      or (result.1.size < length and mapper.is_finished(result.0) and stops(calls, result.0, frame))
   }
 
   transfer = mapper.begin_transfer(frame, offset, length, :outbound)
@@ -25,7 +25,8 @@ pub fn bytes_delivered(
     // Each piece is right because the frame can't change until the transfer is finished.
     invariant (old mapper).holds(frame, offset, delivered)
     invariant if mapper.is_finished(transfer) {
-      delivered.size == length or (delivered.size < length and stops(calls[..done], transfer))
+      delivered.size == length
+        or (delivered.size < length and stops(calls[..done], transfer, frame))
     } else {
       has_moved(mapper, transfer, frame, :outbound, offset, length, delivered.size)
     }
@@ -52,7 +53,7 @@ pub fn bytes_received(
   proved require mapper.is_coherent()
   claim succeeds == ((old mapper).reason_not_to_begin(frame, :inbound, offset, length) is none)
   claim if succeeds and result is some((transfer, bytes)) {
-    (bytes.size == length or (bytes.size < length and stops(calls, transfer)))
+    (bytes.size == length or (bytes.size < length and stops(calls, transfer, frame)))
       and mapper.holds(frame, offset, bytes)
   }
 
@@ -91,9 +92,9 @@ pub fn bytes_until_stopped(
     count == result.1.size and mapper.holds(frame, offset, result.1)
   }
 
-  // Only a call that names this transfer can end it, so stopping another never does.
+  // Stopping another transfer never ends this one, and nor does stopping all of another frame's.
   claim if succeeds and result.2 is none {
-    any call in calls { ends(call, result.0) }
+    any call in calls { ends(call, result.0, frame) }
   }
 
   transfer = mapper.begin_transfer(frame, offset, length, direction)
@@ -101,7 +102,7 @@ pub fn bytes_until_stopped(
   for done, call in calls {
     // Until the transfer ends, its progress counts just its own pieces, and nothing changes those.
     invariant if mapper.is_finished(transfer) {
-      any made in calls[..done] { ends(made, transfer) }
+      any made in calls[..done] { ends(made, transfer, frame) }
     } else {
       has_moved(mapper, transfer, frame, direction, offset, length, moved.size)
         and mapper.holds(frame, offset, moved)
@@ -193,7 +194,7 @@ fn piece_moved(edit mapper: Mapper, call: Call, transfer: Transfer) -> List<u8> 
         and after.next == before.next + result.size
       none => mapper.is_finished(transfer)
         and result.size == 0
-        and (call == :stop_transfer(transfer)
+        and (is_stop(call, transfer, before.frame)
           or (call == :finish_transfer(transfer) and before.next == before.end))
     }
   }
@@ -219,12 +220,17 @@ fn piece_moved(edit mapper: Mapper, call: Call, transfer: Transfer) -> List<u8> 
   }
 }
 
-spec fn ends(call: Call, transfer: Transfer) -> Bool {
-  call == :finish_transfer(transfer) or call == :stop_transfer(transfer)
+// Whether a call stops this transfer, by its handle or by its frame.
+spec fn is_stop(call: Call, transfer: Transfer, frame: Frame) -> Bool {
+  call == :stop_transfer(transfer) or call == :stop_all(frame)
 }
 
-spec fn stops(calls: [Call], transfer: Transfer) -> Bool {
-  any call in calls { call == :stop_transfer(transfer) }
+spec fn ends(call: Call, transfer: Transfer, frame: Frame) -> Bool {
+  call == :finish_transfer(transfer) or is_stop(call, transfer, frame)
+}
+
+spec fn stops(calls: [Call], transfer: Transfer, frame: Frame) -> Bool {
+  any call in calls { is_stop(call, transfer, frame) }
 }
 
 // Whether a transfer of this range is unfinished, and has moved `moved` bytes.
