@@ -7,7 +7,7 @@ import ./examples/readme
 import ./frame_state { Action, Agent }
 import ./internal/units { one_if }
 import ./vcache {
-  Color, Counts, Direction, Frame, Geometry, Mapper, Offset, Page, Permission, Transfer,
+  Color, Counts, Direction, Frame, Geometry, Hold, Mapper, Offset, Page, Permission, Transfer,
 }
 
 pub type Call =
