@@ -22,6 +22,10 @@ fn main() {
   stop_transfers_short(edit mapper)
   if Clock.monotonic() - stops_start > 15s { panic("stopping is slow on a large machine") }
 
+  deaths_start = Clock.monotonic()
+  free_abandoned_frames(edit mapper)
+  if Clock.monotonic() - deaths_start > 15s { panic("stop_all is slow on a large machine") }
+
   counts = mapper.counts()
   Console.print("{counts.flushes_saved()} of {counts.eager_flushes} flushes saved")
 }
@@ -132,6 +136,20 @@ fn stop_transfers_short(edit mapper: Mapper) {
   })
 
   timed("stopped transfer", 16 * pages, n => fill_word_and_stop(edit mapper, Frame(frames - 1), n))
+}
+
+// So does this, unless stopping all of a frame's transfers searches the frames or the pages.
+fn free_abandoned_frames(edit mapper: Mapper) {
+  timed("stop all, on a free frame", pages, n => abandon(edit mapper, Frame(n % frames), 0))
+  timed("begin one, and stop all", 2 * pages, n => abandon(edit mapper, Frame(n % frames), 1))
+  timed("begin 256, and stop all", 1024, n => abandon(edit mapper, Frame(n), max_transfers))
+}
+
+// Begins transfers and drops their handles, and then frees their frame.
+fn abandon(edit mapper: Mapper, frame: Frame, count: Size) {
+  for _ in 0..count { _ = mapper.begin_transfer(frame, 0, 4096, :outbound) }
+  if mapper.stop_all(frame) != count { panic("stop_all miscounted the transfers") }
+  if mapper.hold(frame) != :free { panic("stop_all left a frame held") }
 }
 
 fn fill_word_and_stop(edit mapper: Mapper, frame: Frame, word: u32) {
