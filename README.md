@@ -33,6 +33,7 @@ For a longer tour, run `stet build demo/main.stet -o tmp/demo && tmp/demo`.
 | `device_read`, `device_write` | Have a device access a range inside one frame, in an *instant transfer*. |
 | `begin_transfer`, `move_out`, `move_in`, `finish_transfer` | Have a device access such a range in pieces, while other calls go on. |
 | `stop_transfer` | Ends such a transfer where it stands, and returns how many bytes it had moved. |
+| `stop_all` | Stops each of a frame's unfinished transfers, and returns how many it stopped. |
 | `bytes_left`, `hold` | Say what a transfer has yet to move, and whether a frame is `:free` or `:held(direction, count)`. |
 | `reuse` | Takes a frame from its old aliases, and maps it for a new owner, full of zeros. |
 | `mapping`, `status` | Say what a page is mapped to, and what a color may hold of a frame. |
@@ -89,12 +90,16 @@ pub fn receive_packet(edit mapper: Mapper, frame: Frame, packet: [u8]) -> Size {
 }
 ```
 
+If a driver dies and its handles are lost, `stop_all(frame)` frees the frame. It stops each of that
+frame's transfers, in either direction and whoever began it. On a free frame it returns 0.
+
 | Call | Its refusals, in order |
 |-|-|
 | `begin_transfer` | `no_such_frame`, `outside_page`, `no_bytes`, `busy`, `too_many_transfers` |
 | `move_out`, `move_in` | `no_such_transfer`, `wrong_direction`, `past_end` |
 | `finish_transfer` | `no_such_transfer`, `unfinished` |
 | `stop_transfer` | `no_such_transfer` |
+| `stop_all` | `no_such_frame` |
 
 ## The machine
 It has one processor, one address space, pages of 4,096 bytes and lines of 32. Its cache is
@@ -132,11 +137,11 @@ fault at 12 ns, and a write and an unaligned read, with their cleaning, at 100 n
 longer for each open alias that it closes, so one that closed 900,000 of them took 2 ms. Beginning a
 transfer closes aliases in the same way, and searches the table's 256 places. Beginning, moving and
 finishing a small one took 15 ns alone, and 350 ns beside 255 others of its frame. Stopping
-takes about as long as finishing.
+takes about as long as finishing. `stop_all` searches the 256 places too, which took 200 ns.
 
 ## What's proved
 These hold on the invented machine, for every geometry and every sequence of a Mapper's calls. Those
-that take several calls are stated in proved.stet and proofs/transfer_laws.stet.
+that take several calls are stated in proved.stet, and in its parts in proofs/.
 
 Aliases are *aligned* if they have the same color. One is *closed* if any use of it would fault. To
 *clean* is to flush or purge. A *long* transfer is one that's made by `begin_transfer`.
@@ -174,11 +179,21 @@ stopped before it moves a byte.
   device wrote. It has changed no other byte, and no call has read the frame meanwhile.
 - Stopping returns exactly the number of bytes that the transfer moved. It gives up that transfer's
   hold, its range and its place among the 256, and leaves every other transfer as it was.
-- A finished or stopped transfer's handle is never good again on that Mapper.
+- `stop_all` leaves any frame free, and returns exactly how many transfers held it. It gives up
+  their places, and leaves other frames' transfers as they were. It changes no byte, mapping,
+  status, access or count, and on a free frame it changes nothing.
+- A finished or stopped transfer's handle is never good again on that Mapper, whichever call stopped
+  it.
 - A frame is held exactly while it has an unfinished transfer, and `hold` counts those. A held frame
   is never reused, and none of its pages reports access that the hold would refuse.
 - Beginning a transfer changes statuses, access and counts exactly as an instant one of less than a
   whole frame would. Moving, finishing and stopping change none of them.
+
+**The examples above**
+- `load_sectors` and `receive_packet` leave no transfer of their own unfinished, and disturb no
+  other, whatever bytes they're given and whichever call is refused.
+- Once its transfer has begun, `receive_packet` returns the length of a packet that fits, and fails
+  with `past_end` for any other.
 
 **Refusals and limits**
 - A read or a write inside a page succeeds exactly when its mapping permits it and it isn't busy.
@@ -209,6 +224,8 @@ stopped before it moves a byte.
 - That an eager layer, when it's run on the bare machine, reads the right bytes and makes just the
   flushes that it's charged for.
 - The sizes above, including the two bytes of cache state, as the toolchain reports them.
+- That the examples above are word for word those in examples/readme.stet, which the tests run and
+  the proofs are about.
 - That an importer can't reach a Mapper's machine. The compiler refuses it, and
   test/private_machine.sh checks that it still does.
 
@@ -217,7 +234,7 @@ bytes read, the refusal, all four counts, every mapping, status, hold and page's
 transfer has left, and what stopping returns. Nothing checks the timings above, but
 test/large_machine.stet fails if its calls on the million aliases take 15 seconds, as they would if
 each searched them. Its 18 million finished transfers have the same limit, to catch a search of the
-frames or pages, and so do its 17 million stopped ones.
+frames or pages, and so do its 17 million stopped ones, and its 3 million calls of `stop_all`.
 
 ## What's checked at run time
 The bare machine checks its pages, frames, colors and ranges, and panics on a bad one.
