@@ -57,3 +57,13 @@ test "a disk's sectors are refused unless they fit exactly, and the frame is fre
 
   expect mapper.hold(Frame(0)) == :free
 }
+
+test "a disk that fails halfway shows a new owner none of the old owner's bytes" {
+  var mapper = aliased_mapper(), seen = [u8(9); 7]
+  mapper.write(Page(0), 512, "secret")
+  mapper.unmap_all(Frame(0))
+  mapper.map(Page(2), Frame(0), :read_write)
+  expect load_sectors(edit mapper, Frame(0), [7; 512], []) fails :unfinished
+  mapper.read(Page(2), 511, edit seen)
+  expect seen == [7, 0, 0, 0, 0, 0, 0]
+}
