@@ -22,6 +22,23 @@ pub fn sectors_loaded(edit mapper: Mapper, frame: Frame, first: [u8], second: [u
   readme.load_sectors(edit mapper, frame, first, second)
 }
 
+// The disk example shows a new owner none of an old owner's bytes. However it ends, either it has
+// changed nothing, or each byte of the frame is the disk's or zero.
+pub fn bytes_left_for_new_owner(edit mapper: Mapper, frame: Frame, first: [u8], second: [u8]) {
+  proved require mapper.is_coherent()
+  claim (fails and identical(mapper, old mapper)) or every at: Offset {
+    mapper.byte_at(frame, at) == disk_byte(first, second, at)
+      or (fails and mapper.byte_at(frame, at) == 0)
+  }
+
+  readme.load_sectors(edit mapper, frame, first, second)
+}
+
+// A byte of two sectors that are followed by zeros.
+spec fn disk_byte(first: [u8], second: [u8], at: Offset) -> u8 {
+  if at < first.size { first[at] } else { second.get(at - first.size) else 0 }
+}
+
 // Whether just the same transfers are unfinished, each where it was, and with the same holds.
 spec fn has_same_unfinished(after: Mapper, before: Mapper) -> Bool {
   (every transfer: Transfer { after.progress(transfer) == before.progress(transfer) })
