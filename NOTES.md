@@ -29,16 +29,17 @@ None.
     none of those handles is ever good again on that Mapper.
 16. `stop_all` returns exactly how many transfers held the frame. It disturbs no other frame's
     transfers, and changes no byte, mapping, status, access or count.
-17. A kernel that follows README.md's examples leaves no frame held when a move is refused.
+17. A kernel that follows README.md's examples leaves no frame held when a move is refused, and
+    shows no new owner an old owner's bytes.
+18. A frame changes owners only by `reuse`, or by `unmap_all` and an instant write of the whole
+    frame. A transfer that takes time never changes its owner, so a kernel reuses the frame first.
 
 ## Other rules
 - Flushes saved are counted against an eager layer that lets one alias of a frame use the cache at a
   time. It flushes that alias when another alias touches the frame, when a transfer of the frame is
   made or begun, and when the alias is unmapped.
-- A frame changes owners by `reuse`, or by `unmap_all` and a device's write of the whole frame.
-  Unmapping alone keeps its bytes for the next alias, so its dirty lines may still be written back,
-  though never over a later write. A transfer that's stopped short hasn't written the whole frame,
-  so the rest still has the old owner's bytes.
+- Unmapping alone keeps a frame's bytes for its next alias, so its dirty lines may still be written
+  back, though never over a later write.
 - A read or a write of no bytes is checked like any other, so it can be busy. It overlaps nothing,
   and doesn't fault or clean anything.
 - An inbound transfer keeps others out of its whole range until it's finished or stopped, including

@@ -44,10 +44,15 @@ A bad page, frame, range, permission or handle fails with a `Refusal`. Savings a
 an eager layer that lets one alias of a frame use the cache at a time, and a purge is charged as a
 flush.
 
+## Changing owners
+A frame changes owners only by `reuse`, or by `unmap_all` and then an instant write of the whole
+frame. A transfer that takes time never changes its owner, so reuse the frame first.
+
 ## Transfers that take time
 ```stet
-// Loads two sectors from a disk.
-pub fn load_sectors(edit mapper: Mapper, frame: Frame, first: [u8], second: [u8]) {
+// Gives a frame to a new owner at `page`, and loads two sectors into it from a disk.
+pub fn load_sectors(edit mapper: Mapper, page: Page, frame: Frame, first: [u8], second: [u8]) {
+  mapper.reuse(page, frame)  // This hides the old owner's bytes, even if the disk fails.
   transfer = mapper.begin_transfer(frame, 0, 1024, :inbound)  // It takes an offset and a length.
   {
     mapper.move_in(transfer, first)
@@ -78,7 +83,7 @@ failed, use `stop_transfer`. The bytes that have moved stay, and the rest of the
 A refused move or finish doesn't end its transfer, so stop that before you pass the refusal on.
 
 ```stet
-// Receives a packet, and returns its length.
+// Receives a packet for the frame's present owner, and returns its length.
 pub fn receive_packet(edit mapper: Mapper, frame: Frame, packet: [u8]) -> Size {
   transfer = mapper.begin_transfer(frame, 0, 1536, :inbound)
   mapper.move_in(transfer, packet) catch refusal {
@@ -194,6 +199,8 @@ stopped before it moves a byte.
   other, whatever bytes they're given and whichever call is refused.
 - Once its transfer has begun, `receive_packet` returns the length of a packet that fits, and fails
   with `past_end` for any other.
+- Unless it's refused before it changes anything, `load_sectors` leaves its frame with just the new
+  owner's alias, and with nothing but the disk's bytes and zeros.
 
 **Refusals and limits**
 - A read or a write inside a page succeeds exactly when its mapping permits it and it isn't busy.
@@ -205,10 +212,11 @@ stopped before it moves a byte.
 
 ### Where the proofs stop
 - `reuse` hides an old owner's bytes from every call. Unmapping a frame and mapping it again hides
-  nothing, and a device hides only the bytes that it writes. So if a transfer that fills a frame for
-  a new owner may be stopped short, call `reuse` first.
+  nothing, since a Mapper can't tell a new owner from the old one coming back. So it's for the
+  kernel to change owners only by `reuse`, or by `unmap_all` and an instant write of the whole
+  frame. A long transfer never changes a frame's owner, so call `reuse` first.
 - `reuse` doesn't wipe those bytes from physical memory at once. To do that, follow it with a
-  device's read of at least one byte, or use `unmap_all` and a device's write of the whole frame.
+  device's read of at least one byte, or use `unmap_all` and a `device_write` of the whole frame.
   Either way, stale lines that no call can read may still hold them.
 - A Mapper can't tell another Mapper's handle from its own. It may accept one, and move or end the
   wrong transfer.

@@ -5,6 +5,9 @@ part of vcache
 
 // Begins a transfer of `length` bytes of a frame, starting at `offset`, and holds the whole frame
 // until it's finished or stopped. The frame needn't be mapped.
+//
+// This never changes a frame's owner, even if its range is the whole frame. To fill a frame for a
+// new owner, call `reuse` first.
 pub fn Mapper.begin_transfer(
   edit self,
   frame: Frame,

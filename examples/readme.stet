@@ -14,8 +14,9 @@ fn main() {
   Console.print("{word.utf8_lossy()}: {counts.flushes} made, {counts.flushes_saved()} saved")
 }
 
-// Loads two sectors from a disk.
-pub fn load_sectors(edit mapper: Mapper, frame: Frame, first: [u8], second: [u8]) {
+// Gives a frame to a new owner at `page`, and loads two sectors into it from a disk.
+pub fn load_sectors(edit mapper: Mapper, page: Page, frame: Frame, first: [u8], second: [u8]) {
+  mapper.reuse(page, frame)  // This hides the old owner's bytes, even if the disk fails.
   transfer = mapper.begin_transfer(frame, 0, 1024, :inbound)  // It takes an offset and a length.
   {
     mapper.move_in(transfer, first)
@@ -27,7 +28,7 @@ pub fn load_sectors(edit mapper: Mapper, frame: Frame, first: [u8], second: [u8]
   }
 }
 
-// Receives a packet, and returns its length.
+// Receives a packet for the frame's present owner, and returns its length.
 pub fn receive_packet(edit mapper: Mapper, frame: Frame, packet: [u8]) -> Size {
   transfer = mapper.begin_transfer(frame, 0, 1536, :inbound)
   mapper.move_in(transfer, packet) catch refusal {

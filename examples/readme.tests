@@ -50,9 +50,9 @@ test "a disk's sectors are refused unless they fit exactly, and the frame is fre
   first = List.filled(each(0, 511, 512, 513, 1025), u8(7))
   second = List.filled(each(0, 511, 512, 513, 1025), u8(8))
   match first.size + second.size {
-    0..=1023 => expect load_sectors(edit mapper, Frame(0), first, second) fails :unfinished
-    1024 => expect load_sectors(edit mapper, Frame(0), first, second) succeeds
-    else => expect load_sectors(edit mapper, Frame(0), first, second) fails :past_end
+    0..=1023 => expect load_sectors(edit mapper, Page(2), Frame(0), first, second) fails :unfinished
+    1024 => expect load_sectors(edit mapper, Page(2), Frame(0), first, second) succeeds
+    else => expect load_sectors(edit mapper, Page(2), Frame(0), first, second) fails :past_end
   }
 
   expect mapper.hold(Frame(0)) == :free
@@ -61,9 +61,7 @@ test "a disk's sectors are refused unless they fit exactly, and the frame is fre
 test "a disk that fails halfway shows a new owner none of the old owner's bytes" {
   var mapper = aliased_mapper(), seen = [u8(9); 7]
   mapper.write(Page(0), 512, "secret")
-  mapper.unmap_all(Frame(0))
-  mapper.map(Page(2), Frame(0), :read_write)
-  expect load_sectors(edit mapper, Frame(0), [7; 512], []) fails :unfinished
+  expect load_sectors(edit mapper, Page(2), Frame(0), [7; 512], []) fails :unfinished
   mapper.read(Page(2), 511, edit seen)
   expect seen == [7, 0, 0, 0, 0, 0, 0]
 }

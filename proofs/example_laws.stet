@@ -13,25 +13,38 @@ pub fn packet_received(edit mapper: Mapper, frame: Frame, packet: [u8]) -> Size 
 }
 
 // Nor does the disk example, whether the disk gives too many bytes or too few.
-pub fn sectors_loaded(edit mapper: Mapper, frame: Frame, first: [u8], second: [u8]) {
+pub fn sectors_loaded(edit mapper: Mapper, page: Page, frame: Frame, first: [u8], second: [u8]) {
+  spec can_reuse = old (Int(page) < mapper.geometry().pages
+    and mapper.mapping_unless(page, frame) is none
+    and not mapper.is_held(frame))
+
   claim has_same_unfinished(mapper, old mapper)
-  claim if (old mapper).reason_not_to_begin(frame, :inbound, 0, 1024) is none {
+  claim if can_reuse and (old mapper).reason_not_to_begin(frame, :inbound, 0, 1024) is none {
     succeeds == (first.size + second.size == 1024)
   }
 
-  readme.load_sectors(edit mapper, frame, first, second)
+  readme.load_sectors(edit mapper, page, frame, first, second)
 }
 
 // The disk example shows a new owner none of an old owner's bytes. However it ends, either it has
-// changed nothing, or each byte of the frame is the disk's or zero.
-pub fn bytes_left_for_new_owner(edit mapper: Mapper, frame: Frame, first: [u8], second: [u8]) {
+// changed nothing, or the frame is the new owner's alone, and each byte is the disk's or zero.
+pub fn bytes_left_for_new_owner(
+  edit mapper: Mapper,
+  page: Page,
+  frame: Frame,
+  first: [u8],
+  second: [u8],
+) {
   proved require mapper.is_coherent()
   claim (fails and identical(mapper, old mapper)) or every at: Offset {
     mapper.byte_at(frame, at) == disk_byte(first, second, at)
       or (fails and mapper.byte_at(frame, at) == 0)
   }
 
-  readme.load_sectors(edit mapper, frame, first, second)
+  claim (fails and identical(mapper, old mapper))
+    or every alias: Page { (mapper.mapping(alias)?.frame == frame) == (alias == page) }
+
+  readme.load_sectors(edit mapper, page, frame, first, second)
 }
 
 // A byte of two sectors that are followed by zeros.
