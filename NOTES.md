@@ -51,4 +51,5 @@ None.
 - A refused access isn't counted as a fault.
 - `reuse` counts as one fault, since it writes its zeros through the new alias.
 - `Mapper.new` allocates all of the machine's memory, so a geometry that doesn't fit is a panic.
-- `status` says that a color the machine doesn't have is empty.
+- `status` takes a color from 0 to 7, and says that one of those is empty if the machine doesn't
+  have it. Any other number is a panic.

@@ -44,6 +44,9 @@ A bad page, frame, range, permission or handle fails with a `Refusal`. Savings a
 an eager layer that lets one alias of a frame use the cache at a time, and a purge is charged as a
 flush.
 
+`status` takes a color from 0 to 7, and says that one of those is empty if the machine doesn't have
+it. Any other number is a panic, so check one that may be out of range with `Color.of(number)`.
+
 ## Changing owners
 A frame changes owners only by `reuse`, or by `unmap_all` and then an instant write of the whole
 frame. A transfer that takes time never changes its owner, so reuse the frame first.

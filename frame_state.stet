@@ -49,6 +49,7 @@ pub fn FrameState.new() -> FrameState {
   FrameState { current: 0, differs: 0 }
 }
 
+// The color has to be from 0 to 7, and one of those is empty if it has never been used.
 pub fn FrameState.status(self, color: Color) -> Status {
   status_of(@is_current(color), (@differs & bit_of(color)) != 0)
 }

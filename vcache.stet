@@ -170,6 +170,9 @@ pub fn Mapper.mapping(self, page: Page) -> Mapping? {
 
 // Says what one color of the cache may hold of a frame. A new alias costs no flush at a color
 // that's clean or dirty, so a kernel that's free to choose an address should choose one of those.
+//
+// The color has to be from 0 to 7, and one of those is empty if the machine doesn't have it. Any
+// other number is a panic, so check one that may be out of range with `Color.of`.
 pub fn Mapper.status(self, frame: Frame, color: Color) -> Status fails Refusal {
   claim succeeds == (Int(frame) < @geometry().frames)
   claim succeeds or fails :no_such_frame

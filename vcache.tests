@@ -119,6 +119,16 @@ test "a bad page, frame or range is refused" {
   expect mapper.write(first, 0, [1; page_size + 1]) fails :outside_page
 }
 
+test "a color that the machine doesn't have is empty, but only 0 to 7 are colors" {
+  var mapper = aliased_mapper()
+  mapper.write(first, 0, [1])
+  for number in 4..=7 {
+    expect mapper.status(frame, Color.of(number) else never) == :empty
+  }
+
+  for number in [Int.min_value(), -1, 8, Int.max_value()] { expect Color.of(number) is none }
+}
+
 test "each refusal has a message of its own" {
   expect Set.of(Refusal.all.map(refusal => "{refusal}")).size == Refusal.all.size
 }
