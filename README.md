@@ -140,12 +140,28 @@ The cache state is 2 bytes a frame. The reverse map, which finds the aliases to 
 bytes a frame and 16 a virtual page, beside 2 for that page's permission. The count of savings adds
 4 a frame. Holds add 2 a frame, and a table of 12 KB on a machine of any size.
 
+### How long calls take
 With a million aliases of one frame, test/large_machine.stet has timed an access at about 6 ns, a
-fault at 12 ns, and a write and an unaligned read, with their cleaning, at 100 ns. A fault takes
-longer for each open alias that it closes, so one that closed 900,000 of them took 2 ms. Beginning a
-transfer closes aliases in the same way, and searches the table's 256 places. Beginning, moving and
-finishing a small one took 15 ns alone, and 350 ns beside 255 others of its frame. Stopping
-takes about as long as finishing. `stop_all` searches the 256 places too, which took 200 ns.
+fault at 12 ns, and a write and an unaligned read, with their cleaning, at 100 ns.
+
+**A fault's worst time depends on how many of its frame's aliases are open, at every color.** An
+alias is *open* from its own fault until it loses its access. A fault that makes any color stale or
+empty visits all of the frame's open aliases, even if it closes only one of them, or none. Any other
+fault visits none. Either kind cleans at most two colors, of 128 lines each.
+
+| Open aliases | The order in which their pages were opened | A write that closes one alias |
+|-|-|-|
+| a thousand | by number | 3 µs |
+| a million | by number | 2 to 3 ms |
+| a million | at random, so that visits miss the real processor's cache | 140 to 180 ms |
+
+So to bound your worst fault, multiply the most aliases that one frame can have open by the time for
+a visit in random order, which was up to 180 ns here. All of a frame's aliases can be open at once.
+
+An instant transfer, or the beginning of a long one, visits aliases in the same way. Beginning also
+searches the table's 256 places. Beginning, moving and finishing a small transfer took 15 ns alone,
+and 350 ns beside 255 others of its frame. Stopping takes about as long as finishing. `stop_all`
+visits no alias, and its search of the 256 places took 200 ns.
 
 ## What's proved
 These hold on the invented machine, for every geometry and every sequence of a Mapper's calls. Those

@@ -640,6 +640,7 @@ fn Mapper.clean(edit self, frame: Frame, plan: Plan) {
   if plan.stale_color is some(color) { @machine.purge(frame, color) }
 }
 
+// This visits every open alias of the frame, however few it closes.
 fn Mapper.close_conflicting_aliases(edit self, frame: Frame, state: FrameState) {
   require @has_frame(frame)
   claim @has_same_mappings(old self)

@@ -13,6 +13,10 @@ fn main() {
   crowd_one_frame(edit mapper)
   if Clock.monotonic() - start > 15s { panic("calls get slower as a frame gains aliases") }
 
+  time_fault_beside(1000, is_shuffled: false)
+  time_fault_beside(pages, is_shuffled: false)
+  time_fault_beside(pages, is_shuffled: true)
+
   use_every_frame(edit mapper)
   transfers_start = Clock.monotonic()
   keep_every_transfer_going(edit mapper)
@@ -58,6 +62,26 @@ fn crowd_one_frame(edit mapper: Mapper) {
 
   timed("unmap", pages / 2, n => mapper.unmap(Page(n)))
   mapper.unmap_all(Frame(0))
+}
+
+// Times a write that closes one unaligned alias, when `open` of a million aligned ones are open.
+// That takes a machine of its own, with twice the pages.
+fn time_fault_beside(open: Size, is_shuffled: Bool) {
+  var mapper = Mapper.new(Geometry { pages: 2 * pages, frames: 1, colors: 2 })
+  var aligned = List.filled_by(pages, n => Page(u32(2 * n))), rng = random.new(1)
+  if is_shuffled { rng.shuffle(edit aligned) }
+  for page in aligned { mapper.map(page, Frame(0), :read_write) }
+  for page in aligned[..open] { check_word(edit mapper, page, 0) }
+  mapper.map(Page(1), Frame(0), :read_write)
+  check_word(edit mapper, Page(1), 0)
+
+  order = if is_shuffled { "at random" } else { "in order" }
+  label = "write that closes one alias, beside {open} that were opened {order}"
+  timed(label, 1, n => mapper.write(Page(0), 0, n.le_bytes()))
+  if mapper.access(Page(1)) != :closed
+      or aligned[..open].any(page => mapper.access(page) == :closed) {
+    panic("a write didn't close just the unaligned alias")
+  }
 }
 
 fn use_every_frame(edit mapper: Mapper) {
