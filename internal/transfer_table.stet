@@ -130,6 +130,7 @@ pub fn TransferTable.remove_all(edit self, frame: Frame) -> Size {
 
   var removed: Size = 0
   for slot in 0..max_transfers {
+    // The slots so far have lost just this frame's transfers, and the rest are as they were.
     invariant every at in 0..max_transfers {
       earlier = (old @slots)[at]
       is_removed = at < slot and earlier.progress?.frame == frame
@@ -137,6 +138,7 @@ pub fn TransferTable.remove_all(edit self, frame: Frame) -> Size {
         and @slots[at].generation == earlier.generation + one_if(is_removed)
     }
 
+    // No other frame's hold changes. Without this step, the proof takes a long search.
     invariant every other in 0..@holds.size {
       other == Int(frame) or @holds[other] == (old @holds)[other]
     }
