@@ -1,4 +1,5 @@
 import bytes { memory_size }
+import ./tests/helpers { device_bytes, mapper_with_aliases, read_bytes, totals }
 
 const frame = Frame(1)
 
@@ -9,98 +10,84 @@ const unaligned = Page(1)
 
 const unused = Page(2)
 
-fn aliased_mapper() -> Mapper {
-  var mapper = Mapper.new(Geometry { pages: 16, frames: 2, colors: 4 })
-  for page in [first, aligned, unaligned] { mapper.map(page, frame, :read_write) }
-  mapper
+// `frame` is this machine's last, and isn't the 0 that a new page table and cache are filled with.
+fn two_frame_mapper() -> Mapper {
+  geometry = Geometry { pages: 16, frames: 2, colors: 4 }
+  mapper_with_aliases(geometry, frame, [first, aligned, unaligned])
 }
-
-fn Mapper.peek(edit self, page: Page, offset: Int = 0) -> u8 {
-  var out = [u8(0)]
-  @read(page, offset, edit out)
-  out[0]
-}
-
-fn Mapper.device_peek(edit self, offset: Int = 0) -> u8 {
-  var out = [u8(0)]
-  @device_read(frame, offset, edit out)
-  out[0]
-}
-
-fn Mapper.flushes_and_purges(self) -> (Int, Int) { (@counts().flushes, @counts().purges) }
 
 test "unaligned aliases see each other's writes, and each is cleaned only when it has to be" {
-  var mapper = aliased_mapper()
+  var mapper = two_frame_mapper()
   mapper.write(first, 0, [1])
-  expect mapper.peek(unaligned) == 1
-  expect mapper.flushes_and_purges() == (1, 0)
+  expect read_bytes(edit mapper, unaligned, 0, 1) == [1]
+  expect totals(mapper) == (2, 1, 0, 0)
 
   mapper.write(first, 0, [2])
-  expect mapper.status(frame, 1) == :stale and mapper.flushes_and_purges() == (1, 0)
-  expect mapper.peek(unaligned) == 2
-  expect mapper.flushes_and_purges() == (2, 1)
+  expect mapper.status(frame, 1) == :stale and totals(mapper) == (3, 1, 0, 1)
+  expect read_bytes(edit mapper, unaligned, 0, 1) == [2]
+  expect totals(mapper) == (4, 2, 1, 0)
 }
 
 test "a write closes the aliases that conflict with it, and no others" {
-  var mapper = aliased_mapper()
-  for page in [unaligned, aligned] { expect mapper.peek(page) == 0 }
+  var mapper = two_frame_mapper()
+  for page in [unaligned, aligned] { expect read_bytes(edit mapper, page, 0, 1) == [0] }
   mapper.write(first, 0, [1])
   expect mapper.access(unaligned) == :closed
   expect mapper.access(aligned) == :readable
 }
 
 test "aligned aliases take turns with no flush" {
-  var mapper = aliased_mapper()
+  var mapper = two_frame_mapper()
   for turn in 0..10 {
     mapper.write(first, 0, [u8(turn)])
-    expect mapper.peek(aligned) == turn
+    expect read_bytes(edit mapper, aligned, 0, 1) == [u8(turn)]
     mapper.write(aligned, 1, [u8(turn)])
-    expect mapper.peek(first, 1) == turn
+    expect read_bytes(edit mapper, first, 1, 1) == [u8(turn)]
   }
 
-  expect mapper.flushes_and_purges() == (0, 0)
+  expect totals(mapper) == (2, 0, 0, 20)
 }
 
 test "dirty lines outlive their mapping, and the next alias of their color gets them free" {
-  var mapper = aliased_mapper()
+  var mapper = two_frame_mapper()
   mapper.write(first, 0, [7])
   for page in [first, aligned, unaligned] { mapper.unmap(page) }
-  expect mapper.peek(first) fails :not_mapped
+  expect read_bytes(edit mapper, first, 0, 1) fails :not_mapped
   mapper.map(Page(8), frame, :read_only)
-  expect mapper.peek(Page(8)) == 7
-  expect mapper.flushes_and_purges() == (0, 0)
+  expect read_bytes(edit mapper, Page(8), 0, 1) == [7]
+  expect totals(mapper) == (2, 0, 0, 1)
 }
 
 test "a write of a whole page drops another color's dirty lines, but one byte less saves them" {
-  var mapper = aliased_mapper()
+  var mapper = two_frame_mapper()
   mapper.write(first, page_size - 1, [7])
   mapper.write(unaligned, 0, [1; page_size - 1])
-  expect mapper.peek(unaligned, page_size - 1) == 7
+  expect read_bytes(edit mapper, unaligned, page_size - 1, 1) == [7]
   mapper.write(first, 0, [2; page_size])
-  expect mapper.flushes_and_purges() == (1, 1)
+  expect totals(mapper) == (3, 1, 1, 0)
 }
 
 test "a page that's made read-only loses its write access at once" {
-  var mapper = aliased_mapper()
+  var mapper = two_frame_mapper()
   mapper.write(first, 0, [1])
   mapper.protect(first, :read_only)
   expect mapper.access(first) == :readable
   expect mapper.write(first, 0, [2]) fails :not_writable
   mapper.protect(first, :read_write)
   mapper.write(first, 0, [3])
-  expect mapper.peek(unaligned) == 3
+  expect read_bytes(edit mapper, unaligned, 0, 1) == [3]
 }
 
 test "an access of no bytes cleans nothing" {
-  var mapper = aliased_mapper(), nothing = List<u8>()
+  var mapper = two_frame_mapper(), nothing = List<u8>()
   mapper.write(first, 0, [1])
   mapper.write(unaligned, page_size, nothing)
   mapper.read(unaligned, 0, edit nothing)
-  expect mapper.flushes_and_purges() == (0, 0)
+  expect totals(mapper) == (1, 0, 0, 0)
 }
 
 test "a bad page, frame or range is refused" {
-  var mapper = aliased_mapper()
+  var mapper = two_frame_mapper()
   expect mapper.map(Page(16), frame, :read_only) fails :no_such_page
   expect mapper.map(unused, Frame(2), :read_only) fails :no_such_frame
   expect mapper.map(first, Frame(0), :read_only) fails :already_mapped
@@ -112,7 +99,7 @@ test "a bad page, frame or range is refused" {
   }
 
   for offset in [Int.min_value(), -1, page_size, Int.max_value()] {
-    expect mapper.peek(first, offset) fails :outside_page
+    expect read_bytes(edit mapper, first, offset, 1) fails :outside_page
     expect mapper.write(first, offset, [1]) fails :outside_page
   }
 
@@ -120,7 +107,7 @@ test "a bad page, frame or range is refused" {
 }
 
 test "a color that the machine doesn't have is empty, but only 0 to 7 are colors" {
-  var mapper = aliased_mapper()
+  var mapper = two_frame_mapper()
   mapper.write(first, 0, [1])
   for number in 4..=7 {
     expect mapper.status(frame, Color.of(number) else never) == :empty
@@ -134,58 +121,58 @@ test "each refusal has a message of its own" {
 }
 
 test "a device reads the latest write, even one that follows an earlier transfer" {
-  var mapper = aliased_mapper()
+  var mapper = two_frame_mapper()
   for byte in [u8(1), 2] {
     mapper.write(first, 0, [byte])
-    for _ in 0..2 { expect mapper.device_peek() == byte }
+    for _ in 0..2 { expect device_bytes(edit mapper, frame, 0, 1) == [byte] }
   }
 
-  expect mapper.flushes_and_purges() == (2, 0)
+  expect totals(mapper) == (2, 2, 0, 0)
 }
 
 test "a device's read of a clean frame leaves its aliases open" {
-  var mapper = aliased_mapper()
-  expect mapper.peek(first) == 0
-  expect mapper.device_peek() == 0
-  expect mapper.peek(first) == 0
-  expect mapper.counts().faults == 1 and mapper.flushes_and_purges() == (0, 0)
+  var mapper = two_frame_mapper()
+  expect read_bytes(edit mapper, first, 0, 1) == [0]
+  expect device_bytes(edit mapper, frame, 0, 1) == [0]
+  expect read_bytes(edit mapper, first, 0, 1) == [0]
+  expect totals(mapper) == (1, 0, 0, 1)
 }
 
 test "a device's writes cost one purge, when a cached alias is next used" {
-  var mapper = aliased_mapper()
-  for page in [first, unaligned] { expect mapper.peek(page) == 0 }
+  var mapper = two_frame_mapper()
+  for page in [first, unaligned] { expect read_bytes(edit mapper, page, 0, 1) == [0] }
   for byte in [u8(1), 2] { mapper.device_write(frame, 0, [byte]) }
-  expect mapper.flushes_and_purges() == (0, 0)
-  expect mapper.peek(first) == 2
-  expect mapper.flushes_and_purges() == (0, 1)
+  expect totals(mapper) == (2, 0, 0, 2)
+  expect read_bytes(edit mapper, first, 0, 1) == [2]
+  expect totals(mapper) == (3, 0, 1, 1)
 }
 
 test "a device that writes part of a dirty line leaves the rest of it" {
-  var mapper = aliased_mapper()
+  var mapper = two_frame_mapper()
   mapper.write(first, 0, [1, 2])
   mapper.device_write(frame, 1, [9])
-  expect mapper.peek(first, 0) == 1
-  expect mapper.peek(first, 1) == 9
+  expect read_bytes(edit mapper, first, 0, 1) == [1]
+  expect read_bytes(edit mapper, first, 1, 1) == [9]
 }
 
 test "a device that fills a frame has its dirty lines dropped" {
-  var mapper = aliased_mapper()
+  var mapper = two_frame_mapper()
   mapper.write(first, 0, [1])
   mapper.device_write(frame, 0, [9; page_size])
-  expect mapper.peek(first) == 9
-  expect mapper.flushes_and_purges() == (0, 1)
+  expect read_bytes(edit mapper, first, 0, 1) == [9]
+  expect totals(mapper) == (2, 0, 1, 0)
 }
 
 test "a transfer that's refused or empty cleans nothing" {
-  var mapper = aliased_mapper(), nothing = List<u8>()
+  var mapper = two_frame_mapper(), nothing = List<u8>()
   mapper.write(first, 0, [1])
   expect mapper.device_read(Frame(2), 0, edit nothing) fails :no_such_frame
   expect mapper.device_write(Frame(2), 0, [1]) fails :no_such_frame
-  expect mapper.device_peek(page_size) fails :outside_page
+  expect device_bytes(edit mapper, frame, page_size, 1) fails :outside_page
   expect mapper.device_write(frame, 1, [1; page_size]) fails :outside_page
   mapper.device_read(frame, 0, edit nothing)
   mapper.device_write(frame, 0, nothing)
-  expect mapper.flushes_and_purges() == (0, 0)
+  expect totals(mapper) == (1, 0, 0, 0)
 }
 
 // Pushes every line of `frame` out of the cache, by reading another frame at each color.
@@ -206,11 +193,11 @@ fn Mapper.raw_memory(self) -> [u8; page_size] {
 
 test "a reused frame never gets its old owner's dirty lines, at any color" {
   (new_owner, purges) = each((first, 0), (Page(8), 0), (unaligned, 1), (unused, 1))
-  var mapper = aliased_mapper(), expected = zeros
+  var mapper = two_frame_mapper(), expected = zeros
 
   // The old owner leaves stale lines at one color, and dirty ones at another.
   mapper.device_write(frame, 0, [6; page_size])
-  expect mapper.peek(unaligned) == 6
+  expect read_bytes(edit mapper, unaligned, 0, 1) == [6]
   mapper.write(first, 0, [7; page_size])
 
   mapper.reuse(new_owner, frame)
@@ -219,38 +206,35 @@ test "a reused frame never gets its old owner's dirty lines, at any color" {
   mapper.evict_everything()
   expected[5] = 1
   expect mapper.raw_memory() == expected
-  expect mapper.flushes_and_purges() == (0, purges)
+  expect totals(mapper) == (7, 0, purges, 5 - purges)
 }
 
 test "a secret that reached memory can't be read once its frame is reused" {
-  var mapper = aliased_mapper(), word = [u8(0); 6]
+  var mapper = two_frame_mapper()
   mapper.write(first, 0, "secret")
-  mapper.device_read(frame, 0, edit word)
-  expect word.utf8_lossy() == "secret"
+  expect device_bytes(edit mapper, frame, 0, 6) == "secret"
 
   mapper.reuse(each(first, unused), frame)
   if each(some(aligned), some(unaligned), none) is some(alias) {
     mapper.map(alias, frame, :read_only)
-    mapper.read(alias, 0, edit word)
+    expect read_bytes(edit mapper, alias, 0, 6) == [0; 6]
   } else {
-    mapper.device_read(frame, 0, edit word)
+    expect device_bytes(edit mapper, frame, 0, 6) == [0; 6]
   }
-
-  expect word == [0; 6]
 }
 
 test "a device's read of one byte wipes a reused frame in memory, but an empty read doesn't" {
-  var mapper = aliased_mapper(), nothing = List<u8>()
+  var mapper = two_frame_mapper(), nothing = List<u8>()
   mapper.device_write(frame, 0, [7; page_size])
   mapper.reuse(unused, frame)
   mapper.device_read(frame, 0, edit nothing)
   expect mapper.raw_memory() == [7; page_size]
-  expect mapper.device_peek() == 0
+  expect device_bytes(edit mapper, frame, 0, 1) == [0]
   expect mapper.raw_memory() == zeros
 }
 
 test "a frame that's unmapped and written keeps its new bytes, and the rest of its old ones" {
-  var mapper = aliased_mapper(), expected = [u8(7); page_size]
+  var mapper = two_frame_mapper(), expected = [u8(7); page_size]
   mapper.write(first, 0, expected)
   mapper.unmap_all(frame)
   if each(some(Page(8)), some(unused), none) is some(page) {
@@ -266,31 +250,34 @@ test "a frame that's unmapped and written keeps its new bytes, and the rest of i
 }
 
 test "a frame that an instant write fills for its new owner survives eviction" {
-  var mapper = aliased_mapper()
+  var mapper = two_frame_mapper()
   mapper.write(first, 0, [7; page_size])
   mapper.unmap_all(frame)
-  expect mapper.flushes_and_purges() == (0, 0)
+  expect totals(mapper) == (1, 0, 0, 1)
   mapper.device_write(frame, 0, [9; page_size])
   mapper.evict_everything()
   expect mapper.raw_memory() == [9; page_size]
 }
 
 test "reuse takes away the old owner's aliases, unless it's refused" {
-  var mapper = aliased_mapper()
+  var mapper = two_frame_mapper()
   mapper.map(Page(9), Frame(0), :read_only)
   expect mapper.reuse(Page(9), frame) fails :already_mapped
   expect mapper.reuse(Page(16), frame) fails :no_such_page
   expect mapper.reuse(unused, Frame(2)) fails :no_such_frame
   expect mapper.unmap_all(Frame(2)) fails :no_such_frame
-  for page in [first, aligned, unaligned] { expect mapper.peek(page) == 0 }
+  for page in [first, aligned, unaligned] { expect read_bytes(edit mapper, page, 0, 1) == [0] }
 
   mapper.reuse(unused, frame)
-  for page in [first, aligned, unaligned] { expect mapper.peek(page) fails :not_mapped }
+  for page in [first, aligned, unaligned] {
+    expect read_bytes(edit mapper, page, 0, 1) fails :not_mapped
+  }
+
   expect mapper.mapping(Page(9)) == Mapping { frame: Frame(0), permission: :read_only }
 }
 
 test "each change of alias, and the last one's unmapping, saves a flush if they're aligned" {
-  var mapper = aliased_mapper()
+  var mapper = two_frame_mapper()
   for page in [first, first, aligned, first] { mapper.write(page, 0, [1]) }
   mapper.unmap_all(frame)
   expect mapper.counts() == Counts { faults: 2, flushes: 0, purges: 0, eager_flushes: 3 }
@@ -298,18 +285,18 @@ test "each change of alias, and the last one's unmapping, saves a flush if they'
 }
 
 test "a flush that was only put off stops counting as saved once it's made" {
-  var mapper = aliased_mapper()
+  var mapper = two_frame_mapper()
   mapper.write(first, 0, [1])
   mapper.unmap(first)
   expect mapper.counts().flushes_saved() == 1
-  expect mapper.peek(unaligned) == 1
+  expect read_bytes(edit mapper, unaligned, 0, 1) == [1]
   expect mapper.counts().flushes_saved() == 0
 }
 
 test "an alias that reads a dirty color can write without a second fault" {
-  var mapper = aliased_mapper()
+  var mapper = two_frame_mapper()
   mapper.write(first, 0, [1])
-  expect mapper.peek(aligned) == 1
+  expect read_bytes(edit mapper, aligned, 0, 1) == [1]
   mapper.write(aligned, 0, [2])
   expect mapper.counts().faults == 2
 }

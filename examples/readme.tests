@@ -1,13 +1,8 @@
 import system { FakeLog, FakeStdout }
+import ../tests/helpers { aliased_mapper, device_bytes, read_bytes }
 
 const readme: [u8] = embed "../README.md"
 const source: [u8] = embed "readme.stet"
-
-fn aliased_mapper() -> Mapper {
-  var mapper = Mapper.new(Geometry { pages: 16, frames: 4, colors: 4 })
-  for page in [Page(0), Page(1), Page(4)] { mapper.map(page, Frame(0), :read_write) }
-  mapper
-}
 
 test "every example in README.md is here just as it's shown" {
   // Only a project that has added the package knows it by its scope.
@@ -24,13 +19,12 @@ test "the first example prints what it says" {
 }
 
 test "a packet that's too long is refused, and the next ones arrive" {
-  var mapper = aliased_mapper(), seen = [u8(9); 2]
+  var mapper = aliased_mapper()
   frame = Frame(3)
   expect receive_packet(edit mapper, frame, [7; 60]) == 60
   expect receive_packet(edit mapper, frame, [8; 1537]) fails :past_end
   expect mapper.hold(frame) == :free
-  mapper.device_read(frame, 59, edit seen)
-  expect seen == [7, 0]
+  expect device_bytes(edit mapper, frame, 59, 2) == [7, 0]
 
   for length in [60, 1536, 0] {
     expect receive_packet(edit mapper, frame, List.filled(length, u8(7))) == length
@@ -59,9 +53,8 @@ test "a disk's sectors are refused unless they fit exactly, and the frame is fre
 }
 
 test "a disk that fails halfway shows a new owner none of the old owner's bytes" {
-  var mapper = aliased_mapper(), seen = [u8(9); 7]
+  var mapper = aliased_mapper()
   mapper.write(Page(0), 512, "secret")
   expect load_sectors(edit mapper, Page(2), Frame(0), [7; 512], []) fails :unfinished
-  mapper.read(Page(2), 511, edit seen)
-  expect seen == [7, 0, 0, 0, 0, 0, 0]
+  expect read_bytes(edit mapper, Page(2), 511, 7) == [7, 0, 0, 0, 0, 0, 0]
 }

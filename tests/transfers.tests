@@ -1,38 +1,9 @@
 // Transfers that take time, as an importer sees them.
 
-import vcache { Direction, Frame, Geometry, Mapper, Page, Transfer, page_size }
+import vcache { Direction, Frame, Page, Transfer, page_size }
+import ./helpers { aliased_mapper, device_bytes, moved_bytes, read_bytes, totals }
 
 const frame = Frame(0)
-
-fn aliased_mapper() -> Mapper {
-  var mapper = Mapper.new(Geometry { pages: 16, frames: 4, colors: 4 })
-  for page in [Page(0), Page(1), Page(4)] { mapper.map(page, frame, :read_write) }
-  mapper
-}
-
-fn read_bytes(edit mapper: Mapper, page: Page, offset: Int, size: Size) -> List<u8> {
-  var out = List.filled(size, u8('?'))
-  mapper.read(page, offset, edit out)
-  out
-}
-
-fn device_bytes(edit mapper: Mapper, offset: Int, size: Size) -> List<u8> {
-  var out = List.filled(size, u8('?'))
-  mapper.device_read(frame, offset, edit out)
-  out
-}
-
-fn moved_bytes(edit mapper: Mapper, transfer: Transfer, size: Size) -> List<u8> {
-  var out = List.filled(size, u8('?'))
-  mapper.move_out(transfer, edit out)
-  out
-}
-
-// Returns the faults, flushes, purges and flushes saved.
-fn totals(mapper: Mapper) -> (Int, Int, Int, Int) {
-  counts = mapper.counts()
-  (counts.faults, counts.flushes, counts.purges, counts.flushes_saved())
-}
 
 test "busy comes after a call's other refusals, and none of them is a fault" {
   var mapper = aliased_mapper()
@@ -114,7 +85,7 @@ test "filling a part of a frame keeps the rest, and holds all of it" {
   expect mapper.status(frame, 0) == :empty and mapper.status(frame, 1) == :stale
   expect mapper.access(Page(1)) == :closed
   expect read_bytes(edit mapper, Page(1), 4000, 1) fails :busy
-  expect device_bytes(edit mapper, 4000, 1) fails :busy
+  expect device_bytes(edit mapper, frame, 4000, 1) fails :busy
 
   mapper.move_in(transfer, "E")
   mapper.move_in(transfer, "L")
@@ -198,7 +169,7 @@ test "256 transfers can be unfinished, and instant ones don't count" {
   expect mapper.hold(frame) == :held(:outbound, 256)
   expect mapper.begin_transfer(Frame(1), 0, 1, :outbound) fails :too_many_transfers
   expect mapper.begin_transfer(frame, 0, 1, :inbound) fails :busy
-  expect device_bytes(edit mapper, 0, 1) == [0]
+  expect device_bytes(edit mapper, frame, 0, 1) == [0]
 
   transfer = handles[each(0, 100, 255)]
   expect moved_bytes(edit mapper, transfer, 1) == [0]
@@ -223,7 +194,7 @@ test "an old owner's bytes stay hidden while a transfer fills the whole frame" {
   mapper.move_in(transfer, [7; 4000])
   expect mapper.finish_transfer(transfer) fails :unfinished
   expect read_bytes(edit mapper, Page(2), 4000, 6) fails :busy
-  expect device_bytes(edit mapper, 4000, 6) fails :busy
+  expect device_bytes(edit mapper, frame, 4000, 6) fails :busy
   expect mapper.begin_transfer(frame, 4000, 6, :outbound) fails :busy
   expect moved_bytes(edit mapper, transfer, 6) fails :wrong_direction
 }
@@ -338,7 +309,7 @@ test "stopping a transfer of a whole frame keeps the latest write to the part it
   expect mapper.stop_transfer(transfer) == 1
   expect mapper.counts() == before
   expect read_bytes(edit mapper, each(Page(0), Page(1)), 0, 5) == "Jello"
-  expect device_bytes(edit mapper, 0, 5) == "Jello"
+  expect device_bytes(edit mapper, frame, 0, 5) == "Jello"
 }
 
 test "stopping a transfer of a reused frame doesn't uncover its old owner's bytes" {
@@ -350,7 +321,7 @@ test "stopping a transfer of a reused frame doesn't uncover its old owner's byte
   mapper.move_in(transfer, List.filled(moved, u8(7)))
   expect mapper.stop_transfer(transfer) == moved
   expect read_bytes(edit mapper, Page(2), 4000, 6) == [0; 6]
-  expect device_bytes(edit mapper, 4000, 6) == [0; 6]
+  expect device_bytes(edit mapper, frame, 4000, 6) == [0; 6]
 }
 
 test "a dead driver's transfers are all stopped, and the bytes that they moved stay" {
