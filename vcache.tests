@@ -1,5 +1,5 @@
 import bytes { memory_size }
-import ./tests/helpers { device_bytes, mapper_with_aliases, read_bytes, totals }
+import ./tests/helpers { aliased_mapper, device_bytes, mapper_with_aliases, read_bytes, totals }
 
 const frame = Frame(1)
 
@@ -26,6 +26,19 @@ test "unaligned aliases see each other's writes, and each is cleaned only when i
   expect mapper.status(frame, 1) == :stale and totals(mapper) == (3, 1, 0, 1)
   expect read_bytes(edit mapper, unaligned, 0, 1) == [2]
   expect totals(mapper) == (4, 2, 1, 0)
+}
+
+test "a write at one of eight colors is read at all of them" {
+  pages = List.filled_by(8, number => Page(u32(number)))
+  var mapper = mapper_with_aliases(Geometry { pages: 16, frames: 1, colors: 8 }, Frame(0), pages)
+  for page in pages { expect read_bytes(edit mapper, page, 0, 1) == [0] }
+  mapper.write(Page(7), 0, [1])
+  for color in 0..7 { expect mapper.status(Frame(0), color) == :stale }
+  expect mapper.status(Frame(0), 7) == :dirty
+  expect totals(mapper) == (9, 0, 0, 7)
+
+  for page in pages { expect read_bytes(edit mapper, page, 0, 1) == [1] }
+  expect totals(mapper) == (17, 1, 7, 7)
 }
 
 test "a write closes the aliases that conflict with it, and no others" {
@@ -78,6 +91,21 @@ test "a page that's made read-only loses its write access at once" {
   expect read_bytes(edit mapper, unaligned, 0, 1) == [3]
 }
 
+test "a reader that's later allowed to write gets that access at its next fault" {
+  var mapper = aliased_mapper()
+  mapper.protect(Page(4), :read_only)
+  mapper.write(Page(0), 0, "hello")
+  expect read_bytes(edit mapper, Page(4), 0, 5) == "hello"
+  expect mapper.access(Page(4)) == :readable
+  mapper.protect(Page(4), :read_write)
+  expect mapper.access(Page(4)) == :readable
+  expect totals(mapper) == (2, 0, 0, 1)
+
+  mapper.write(Page(4), 0, "J")
+  expect mapper.access(Page(0)) == :writable and mapper.access(Page(4)) == :writable
+  expect totals(mapper) == (3, 0, 0, 1)
+}
+
 test "an access of no bytes cleans nothing" {
   var mapper = two_frame_mapper(), nothing = List<u8>()
   mapper.write(first, 0, [1])
@@ -104,6 +132,19 @@ test "a bad page, frame or range is refused" {
   }
 
   expect mapper.write(first, 0, [1; page_size + 1]) fails :outside_page
+}
+
+test "a machine with no pages and no frames refuses every use of one" {
+  var mapper = Mapper.new(Geometry { pages: 0, frames: 0, colors: 1 })
+  expect mapper.map(Page(0), Frame(0), :read_write) fails :no_such_page
+  expect mapper.reuse(Page(0), Frame(0)) fails :no_such_page
+  expect read_bytes(edit mapper, Page(0), 0, 1) fails :not_mapped
+  expect device_bytes(edit mapper, Frame(0), 0, 1) fails :no_such_frame
+  expect mapper.begin_transfer(Frame(0), 0, 1, :inbound) fails :no_such_frame
+  expect mapper.stop_all(Frame(0)) fails :no_such_frame
+  expect mapper.hold(Frame(0)) fails :no_such_frame
+  expect mapper.access(Page(0)) == :closed and mapper.mapping(Page(0)) is none
+  expect totals(mapper) == (0, 0, 0, 0)
 }
 
 test "a color that the machine doesn't have is empty, but only 0 to 7 are colors" {

@@ -1,5 +1,5 @@
 import system { FakeLog, FakeStdout }
-import ../tests/helpers { aliased_mapper, device_bytes, read_bytes }
+import ../tests/helpers { aliased_mapper, device_bytes, moved_bytes, read_bytes, totals }
 
 const readme: [u8] = embed "../README.md"
 const source: [u8] = embed "readme.stet"
@@ -57,4 +57,27 @@ test "a disk that fails halfway shows a new owner none of the old owner's bytes"
   mapper.write(Page(0), 512, "secret")
   expect load_sectors(edit mapper, Page(2), Frame(0), [7; 512], []) fails :unfinished
   expect read_bytes(edit mapper, Page(2), 511, 7) == [7, 0, 0, 0, 0, 0, 0]
+}
+
+test "a disk that finds the table full has still given the frame to its new owner" {
+  var mapper = aliased_mapper()
+  mapper.write(Page(0), 512, "secret")
+  for _ in 0..256 { _ = mapper.begin_transfer(Frame(1), 0, 1, :outbound) }
+  expect load_sectors(edit mapper, Page(2), Frame(0), [7; 512], [8; 512]) fails :too_many_transfers
+  expect mapper.hold(Frame(0)) == :free and mapper.hold(Frame(1)) == :held(:outbound, 256)
+  expect mapper.mapping(Page(0)) is none
+  expect read_bytes(edit mapper, Page(2), 512, 6) == [0; 6]
+  expect totals(mapper) == (2, 0, 1, 0)
+}
+
+test "a frame that's being saved is busy to a disk and to a packet, and its save goes on" {
+  var mapper = aliased_mapper()
+  mapper.write(Page(0), 0, "hello")
+  save = mapper.begin_transfer(Frame(0), 0, 5, :outbound)
+  expect load_sectors(edit mapper, Page(2), Frame(0), [7; 512], [8; 512]) fails :busy
+  expect receive_packet(edit mapper, Frame(0), [7; 60]) fails :busy
+  expect mapper.mapping(Page(0))?.frame == Frame(0) and mapper.mapping(Page(2)) is none
+  expect mapper.hold(Frame(0)) == :held(:outbound, 1)
+  expect moved_bytes(edit mapper, save, 5) == "hello"
+  expect totals(mapper) == (1, 1, 0, 0)
 }

@@ -403,3 +403,31 @@ test "a disk that fails halfway leaves an unmapped frame's owner with the rest o
   expect read_bytes(edit mapper, Page(0), 511, 7) == concat([[7], "secret"])
   expect totals(mapper) == (2, 1, 0, 0)
 }
+
+test "a piece of no bytes moves nothing, and is refused as any other would be" {
+  var mapper = aliased_mapper()
+  transfer = mapper.begin_transfer(frame, 0, 1, :inbound)
+  mapper.move_in(transfer, "")
+  expect mapper.bytes_left(transfer) == 1
+  mapper.move_in(transfer, "a")
+  mapper.move_in(transfer, "")
+  expect moved_bytes(edit mapper, transfer, 0) fails :wrong_direction
+  mapper.finish_transfer(transfer)
+  expect mapper.move_in(transfer, "") fails :no_such_transfer
+  expect totals(mapper) == (0, 0, 0, 0)
+}
+
+test "when two frames share a full table, stopping all of one's gives up just its places" {
+  var mapper = aliased_mapper(), handles = List<Transfer>()
+  for turn in 0..256 {
+    handles.push(mapper.begin_transfer(Frame(u32(turn % 2)), 0, 1, :outbound))
+  }
+
+  expect mapper.stop_all(Frame(1)) == 128
+  expect mapper.hold(Frame(0)) == :held(:outbound, 128)
+  expect mapper.bytes_left(handles[255]) fails :no_such_transfer
+  expect mapper.bytes_left(handles[254]) == 1
+
+  for _ in 0..128 { _ = mapper.begin_transfer(Frame(2), 0, 1, :outbound) }
+  expect mapper.begin_transfer(Frame(2), 0, 1, :outbound) fails :too_many_transfers
+}
