@@ -198,67 +198,3 @@ fn Mapper.take_piece(
   @transfers.advance(transfer, size)
   (progress.frame, progress.next)
 }
-
-// The claims about transfers are written in these terms, which are never compiled.
-
-// Whether a transfer is over, which a stopped one is too.
-pub spec fn Mapper.is_finished(self, transfer: Transfer) -> Bool {
-  @transfers.is_finished(transfer)
-}
-
-pub spec fn Mapper.unfinished(self) -> Int { @transfers.unfinished() }
-
-// How many unfinished transfers a frame has in one direction.
-pub spec fn Mapper.holders(self, frame: Frame, direction: Direction) -> Int {
-  @transfers.holders(frame, direction)
-}
-
-pub spec fn Mapper.is_held(self, frame: Frame) -> Bool {
-  @holders(frame, :outbound) > 0 or @holders(frame, :inbound) > 0
-}
-
-spec fn Mapper.is_busy_for_processor(self, frame: Frame, action: Action) -> Bool {
-  if action == :read { @holders(frame, :inbound) > 0 } else { @is_held(frame) }
-}
-
-pub spec fn Mapper.has_same_transfers(self, before: Mapper) -> Bool {
-  identical(@transfers, before.transfers)
-}
-
-// Whether every status, count, mapping and access is as it was, and so is the eager layer.
-pub spec fn Mapper.has_same_cache_state(self, before: Mapper) -> Bool {
-  identical(@states, before.states)
-    and identical(@eager, before.eager)
-    and @counts() == before.counts()
-    and @has_same_mappings(before)
-    and every page: Page { @access(page) == before.access(page) }
-}
-
-pub spec fn device_action(direction: Direction) -> Action {
-  if direction == :outbound { :read } else { :write }
-}
-
-pub spec fn Mapper.reason_not_to_begin(
-  self,
-  frame: Frame,
-  direction: Direction,
-  offset: Int,
-  length: Int,
-) -> Refusal? {
-  reason = @reason_not_to_transfer(frame, direction, offset, length)
-  if reason is some(:no_such_frame | :outside_page) { return reason }
-  if length == 0 { return :no_bytes }
-  if reason == :busy { return reason }
-  if @unfinished() == 256 { :too_many_transfers } else { none }
-}
-
-pub spec fn Mapper.reason_not_to_move(
-  self,
-  transfer: Transfer,
-  direction: Direction,
-  size: Int,
-) -> Refusal? {
-  progress = @progress(transfer) else return :no_such_transfer
-  if progress.direction != direction { return :wrong_direction }
-  if progress.next + size > progress.end { :past_end } else { none }
-}

@@ -1,0 +1,22 @@
+// Terms for claims about long transfers, and their holds on frames.
+part of vcache
+
+// Whether a transfer is over, which a stopped one is too.
+pub spec fn Mapper.is_finished(self, transfer: Transfer) -> Bool {
+  @transfers.is_finished(transfer)
+}
+
+pub spec fn Mapper.unfinished(self) -> Int { @transfers.unfinished() }
+
+// How many unfinished transfers a frame has in one direction.
+pub spec fn Mapper.holders(self, frame: Frame, direction: Direction) -> Int {
+  @transfers.holders(frame, direction)
+}
+
+pub spec fn Mapper.is_held(self, frame: Frame) -> Bool {
+  @holders(frame, :outbound) > 0 or @holders(frame, :inbound) > 0
+}
+
+pub spec fn Mapper.has_same_transfers(self, before: Mapper) -> Bool {
+  identical(@transfers, before.transfers)
+}
