@@ -1,6 +1,6 @@
-// Transfers that take time. Beginning one does all of its cleaning, and holds its frame. The hold
-// refuses any use that would dirty the frame's lines, or cache bytes that a device is replacing. So
-// each piece can go straight to memory.
+// Long transfers, which move their bytes in pieces while other calls go on. Beginning one does all
+// of its cleaning, and holds its frame. The hold refuses any use that would dirty the frame's
+// lines, or cache bytes that a device is replacing. So each piece can go straight to memory.
 part of vcache
 
 // Begins a transfer of `length` bytes of a frame, starting at `offset`, and holds the whole frame
