@@ -142,9 +142,9 @@ pub fn cleanings_among_aligned(
 
   var mapper = Mapper.new(geometry), tally = Tally {}
   var has_missed_a_write = false
-  var holder = Agent.device  // The color that alone has the latest write, or else memory.
+  var latest_write_at = Agent.device  // The color that alone has it, or else memory.
   for call in calls {
-    invariant if mapper.dirty_color(frame) is some(dirty) { holder == :processor(dirty) }
+    invariant if mapper.dirty_color(frame) is some(dirty) { latest_write_at == :processor(dirty) }
     invariant has_missed_a_write or has_nothing_in_the_way(mapper, frame, color)
 
     spec earlier = mapper
@@ -163,11 +163,15 @@ pub fn cleanings_among_aligned(
       has_missed_a_write = false
     } else if use.action != :read {
       has_missed_a_write = true
-    } else if use.agent == :device and holder == :device {
+    } else if use.agent == :device and latest_write_at == :device {
       tally.add(before, mapper.counts())
     }
 
-    if use.action != :read { holder = use.agent } else if use.agent != holder { holder = :device }
+    if use.action != :read {
+      latest_write_at = use.agent
+    } else if use.agent != latest_write_at {
+      latest_write_at = :device
+    }
   }
 
   tally

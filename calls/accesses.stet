@@ -28,7 +28,7 @@ pub fn Mapper.read(edit self, page: Page, offset: Int, edit out: [u8]) fails Ref
 
   claim if (succeeds and out.size > 0) or (old self).is_current(page) { @is_current(page) }
   claim if succeeds and (old self).is_coherent() and @mapping(page) is some(target) {
-    @holds(target.frame, offset, out) and @has_same_bytes(old self)
+    @has_bytes(target.frame, offset, out) and @has_same_bytes(old self)
   }
 
   claim if succeeds and out.size > 0 and @mapping(page) is some(target) {
@@ -109,7 +109,7 @@ fn Mapper.load(edit self, page: Page, offset: Int, edit out: [u8]) -> Outcome {
   claim (result == :fault) == ((old self).access(page) == :closed)
   claim if result == :fault { identical(self, old self) }
   claim if result == :done and (old self).is_coherent() and @mapping(page) is some(target) {
-    @is_coherent() and @holds(target.frame, offset, out) and @has_same_bytes(old self)
+    @is_coherent() and @has_bytes(target.frame, offset, out) and @has_same_bytes(old self)
   }
 
   proof open_alias_is_right(self, page)

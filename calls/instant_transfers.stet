@@ -15,7 +15,7 @@ pub fn Mapper.device_read(edit self, frame: Frame, offset: Int, edit out: [u8]) 
   claim @has_same_mappings(old self)
   claim @faults_since(old self) == 0 and @has_kept_access(old self, apart_from: none)
   claim if succeeds and (old self).is_coherent() {
-    @holds(frame, offset, out) and @has_same_bytes(old self)
+    @has_bytes(frame, offset, out) and @has_same_bytes(old self)
   }
 
   claim if succeeds and out.size > 0 {

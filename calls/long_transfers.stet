@@ -68,7 +68,7 @@ pub fn Mapper.move_out(edit self, transfer: Transfer, edit out: [u8]) fails Refu
   claim @has_same_cache_state(old self) and @has_same_memory(old self)
   claim if succeeds { @transfers.has_advanced(old @transfers, transfer, out.size) }
   claim if succeeds and (old self).progress(transfer) is some(earlier) {
-    @holds(earlier.frame, earlier.next, out)
+    @has_bytes(earlier.frame, earlier.next, out)
   }
 
   (frame, offset) = @take_piece(transfer, :outbound, out.size)

@@ -1,5 +1,4 @@
-// The transfers that have begun and not finished, and the holds that they have on their frames. To
-// this table, a transfer that's stopped has finished.
+// The transfers that have begun and not yet ended, and the holds that they have on their frames.
 
 import ./units { Frame, increment, one_if, page_size }
 
@@ -23,7 +22,7 @@ pub data Progress { frame: Frame, direction: Direction, start: Int, next: Int, e
 pub fn Progress.bytes_moved(self) -> Size { @next - @start }
 pub fn Progress.bytes_left(self) -> Size { @end - @next }
 
-// A slot's generation counts the transfers that have finished in it, so no handle is given twice.
+// A slot's generation counts the transfers that have ended in it, so no handle is given twice.
 type Slot { generation: Size = 0, progress: Progress? = none }
 
 pub type TransferTable {
@@ -229,7 +228,7 @@ pub spec fn TransferTable.is_next(self, transfer: Transfer) -> Bool {
   @slots[transfer.slot] == Slot { generation: transfer.generation, progress: none }
 }
 
-pub spec fn TransferTable.is_finished(self, transfer: Transfer) -> Bool {
+pub spec fn TransferTable.has_ended(self, transfer: Transfer) -> Bool {
   transfer.generation < @slots[transfer.slot].generation
 }
 
@@ -258,32 +257,32 @@ pub spec fn TransferTable.has_advanced(
     and @has_recounted(before, earlier, 0)
 }
 
-// Whether a transfer has finished, and nothing else has changed.
+// Whether a transfer has ended, and nothing else has changed.
 pub spec fn TransferTable.has_removed(self, before: TransferTable, transfer: Transfer) -> Bool {
   before.progress(transfer) is some(earlier)
-    and @is_finished(transfer)
+    and @has_ended(transfer)
     and @has_changed(before, transfer, none)
     and @has_recounted(before, earlier, -1)
 }
 
-// Whether a frame had `count` transfers, which have all finished, and nothing else has changed.
+// Whether a frame had `count` transfers, which have all ended, and nothing else has changed.
 pub spec fn TransferTable.has_removed_all(
   self,
   before: TransferTable,
   frame: Frame,
   count: Int,
 ) -> Bool {
-  has_finished_them = every transfer: Transfer {
+  has_ended_them = every transfer: Transfer {
     is_removed = before.progress(transfer)?.frame == frame
     @progress(transfer) == (if is_removed { none } else { before.progress(transfer) })
-      and @is_finished(transfer) == (is_removed or before.is_finished(transfer))
+      and @has_ended(transfer) == (is_removed or before.has_ended(transfer))
   }
 
   has_freed_it = every other: Frame, direction: Direction {
     @holders(other, direction) == if other == frame { 0 } else { before.holders(other, direction) }
   }
 
-  has_finished_them
+  has_ended_them
     and has_freed_it
     and count == before.all_holders(frame)
     and @unfinished() == before.unfinished() - count
@@ -297,7 +296,7 @@ spec fn TransferTable.has_changed(
 ) -> Bool {
   @progress(transfer) == progress and every other: Transfer {
     (other == transfer or @progress(other) == before.progress(other))
-      and (@is_finished(other) or not before.is_finished(other))
+      and (@has_ended(other) or not before.has_ended(other))
   }
 }
 
@@ -314,7 +313,7 @@ spec fn TransferTable.has_recounted(
   }
 }
 
-// A hold is never left behind: each has a transfer that can still be finished.
+// A hold is never left behind: each has a transfer that can still be ended.
 pub proof fn hold_has_a_transfer(transfers: TransferTable, frame: Frame) {
   claim if transfers.holders(frame, :outbound) > 0 or transfers.holders(frame, :inbound) > 0 {
     any transfer: Transfer { transfers.progress(transfer)?.frame == frame }

@@ -13,25 +13,25 @@ pub fn bytes_delivered(
   proved require mapper.is_coherent()
   claim succeeds == ((old mapper).reason_not_to_begin(frame, :outbound, offset, length) is none)
   claim if succeeds { make.calls.size == calls.size }
-  claim if succeeds { (old mapper).holds(frame, offset, result.1) }
+  claim if succeeds { (old mapper).has_bytes(frame, offset, result.1) }
   claim if succeeds {
     result.1.size == length - (mapper.progress(result.0)?.bytes_left() else 0)
-      or (result.1.size < length and mapper.is_finished(result.0) and stops(calls, result.0, frame))
+      or (result.1.size < length and mapper.has_ended(result.0) and stops(calls, result.0, frame))
   }
 
   transfer = mapper.begin_transfer(frame, offset, length, :outbound)
   var delivered = List<u8>()
   for done, call in calls {
-    // Each piece is right because the frame can't change until the transfer is finished.
-    invariant (old mapper).holds(frame, offset, delivered)
-    invariant if mapper.is_finished(transfer) {
+    // Each piece is right because the frame can't change until the transfer ends.
+    invariant (old mapper).has_bytes(frame, offset, delivered)
+    invariant if mapper.has_ended(transfer) {
       delivered.size == length
         or (delivered.size < length and stops(calls[..done], transfer, frame))
     } else {
       has_moved(mapper, transfer, frame, :outbound, offset, length, delivered.size)
     }
 
-    invariant mapper.is_finished(transfer)
+    invariant mapper.has_ended(transfer)
       or every at: Offset { mapper.byte_at(frame, at) == (old mapper).byte_at(frame, at) }
 
     delivered.extend(piece_moved(edit mapper, call, transfer))
@@ -40,7 +40,7 @@ pub fn bytes_delivered(
   (transfer, delivered)
 }
 
-// When an inbound transfer ends, its range holds exactly what its device wrote, which is all of it
+// When an inbound transfer ends, its range has exactly what its device wrote, which is all of it
 // unless it was stopped. It begins one, and makes the calls until one of them ends it. Then it
 // returns the handle and all that was moved by it.
 pub fn bytes_received(
@@ -54,7 +54,7 @@ pub fn bytes_received(
   claim succeeds == ((old mapper).reason_not_to_begin(frame, :inbound, offset, length) is none)
   claim if succeeds and result is some((transfer, bytes)) {
     (bytes.size == length or (bytes.size < length and stops(calls, transfer, frame)))
-      and mapper.holds(frame, offset, bytes)
+      and mapper.has_bytes(frame, offset, bytes)
   }
 
   claim if succeeds and result is none { mapper.holders(frame, :inbound) > 0 }
@@ -64,7 +64,7 @@ pub fn bytes_received(
   var received = List<u8>()
   for call in calls {
     // The pieces that have arrived stay as they were written.
-    invariant mapper.holds(frame, offset, received)
+    invariant mapper.has_bytes(frame, offset, received)
     invariant has_moved(mapper, transfer, frame, :inbound, offset, length, received.size)
 
     received.extend(piece_moved(edit mapper, call, transfer))
@@ -89,7 +89,7 @@ pub fn bytes_until_stopped(
   claim succeeds == ((old mapper).reason_not_to_begin(frame, direction, offset, length) is none)
   claim if succeeds { make.calls.size == calls.size }
   claim if succeeds and result.2 is some(count) {
-    count == result.1.size and mapper.holds(frame, offset, result.1)
+    count == result.1.size and mapper.has_bytes(frame, offset, result.1)
   }
 
   // Stopping another transfer never ends this one, and nor does stopping all of another frame's.
@@ -101,11 +101,11 @@ pub fn bytes_until_stopped(
   var moved = List<u8>()
   for done, call in calls {
     // Until the transfer ends, its progress counts just its own pieces, and nothing changes those.
-    invariant if mapper.is_finished(transfer) {
+    invariant if mapper.has_ended(transfer) {
       any made in calls[..done] { ends(made, transfer, frame) }
     } else {
       has_moved(mapper, transfer, frame, direction, offset, length, moved.size)
-        and mapper.holds(frame, offset, moved)
+        and mapper.has_bytes(frame, offset, moved)
     }
 
     moved.extend(piece_moved(edit mapper, call, transfer))
@@ -141,7 +141,7 @@ pub fn is_good_after_finishing(edit mapper: Mapper, transfer: Transfer, calls: [
 
   mapper.finish_transfer(transfer)
   for call in calls {
-    invariant mapper.is_finished(transfer)
+    invariant mapper.has_ended(transfer)
 
     _ = make(edit mapper, call) catch _ { continue }
   }
@@ -157,7 +157,7 @@ pub fn is_good_after_stopping(edit mapper: Mapper, transfer: Transfer, calls: [C
 
   _ = mapper.stop_transfer(transfer)
   for call in calls {
-    invariant mapper.is_finished(transfer)
+    invariant mapper.has_ended(transfer)
 
     _ = make(edit mapper, call) catch _ { continue }
   }
@@ -207,7 +207,7 @@ pub fn is_good_after_stopping_all(
 
   _ = mapper.stop_all(frame)
   for call in calls {
-    invariant if (old mapper).progress(transfer)?.frame == frame { mapper.is_finished(transfer) }
+    invariant if (old mapper).progress(transfer)?.frame == frame { mapper.has_ended(transfer) }
 
     _ = make(edit mapper, call) catch _ { continue }
   }
@@ -219,7 +219,7 @@ pub fn is_good_after_stopping_all(
 fn piece_moved(edit mapper: Mapper, call: Call, transfer: Transfer) -> List<u8> {
   proved require mapper.is_coherent()
   claim mapper.is_coherent()
-  claim if (old mapper).is_finished(transfer) { mapper.is_finished(transfer) and result.size == 0 }
+  claim if (old mapper).has_ended(transfer) { mapper.has_ended(transfer) and result.size == 0 }
   claim if (old mapper).progress(transfer) is some(before) {
     match mapper.progress(transfer) {
       some(after) => after.frame == before.frame
@@ -227,7 +227,7 @@ fn piece_moved(edit mapper: Mapper, call: Call, transfer: Transfer) -> List<u8> 
         and after.start == before.start
         and after.end == before.end
         and after.next == before.next + result.size
-      none => mapper.is_finished(transfer)
+      none => mapper.has_ended(transfer)
         and result.size == 0
         and (is_stop(call, transfer, before.frame)
           or (call == :finish_transfer(transfer) and before.next == before.end))
@@ -235,7 +235,7 @@ fn piece_moved(edit mapper: Mapper, call: Call, transfer: Transfer) -> List<u8> 
   }
 
   claim if (old mapper).progress(transfer) is some(before) {
-    mapper.holds(before.frame, before.next, result)
+    mapper.has_bytes(before.frame, before.next, result)
   }
 
   // Nothing changes a frame that's being read, or the part of one that this transfer has filled.

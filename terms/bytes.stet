@@ -10,7 +10,7 @@ pub spec fn Mapper.byte_at(self, frame: Frame, at: Offset) -> u8 {
   }
 }
 
-pub spec fn Mapper.holds(self, frame: Frame, offset: Int, bytes: [u8]) -> Bool {
+pub spec fn Mapper.has_bytes(self, frame: Frame, offset: Int, bytes: [u8]) -> Bool {
   every at: Offset {
     if offset <= at < offset + bytes.size { @byte_at(frame, at) == bytes[at - offset] }
   }

@@ -1,10 +1,7 @@
 // Terms for claims about long transfers, and their holds on frames.
 part of vcache
 
-// Whether a transfer is over, which a stopped one is too.
-pub spec fn Mapper.is_finished(self, transfer: Transfer) -> Bool {
-  @transfers.is_finished(transfer)
-}
+pub spec fn Mapper.has_ended(self, transfer: Transfer) -> Bool { @transfers.has_ended(transfer) }
 
 pub spec fn Mapper.unfinished(self) -> Int { @transfers.unfinished() }
 

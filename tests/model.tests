@@ -26,7 +26,7 @@ table Span     | offset: Int | size: Size {
   past_the_end | 4095        | 2
 }
 
-// Chooses a transfer. The unfinished ones come first, and then the finished ones, newest first.
+// Chooses a transfer. The unfinished ones come first, and then those that have ended, newest first.
 type Pick = u8 where it < 4
 
 // How many of a transfer's remaining bytes to move.
@@ -48,14 +48,8 @@ type Step =
   | stop(Pick)
   | stop_all(FrameNumber)
 
-// A transfer that has begun. One that was stopped counts as finished.
-type Job {
-  frame: Frame,
-  span: Span,
-  direction: Direction,
-  moved: Int = 0,
-  is_finished: Bool = false,
-}
+// A transfer that has begun.
+type Job { frame: Frame, span: Span, direction: Direction, moved: Int = 0, has_ended: Bool = false }
 
 fn Job.size_of(self, piece: Piece) -> Int {
   left = @span.size - @moved
@@ -132,26 +126,26 @@ fn Model.run(edit self, step: Step, edit buffer: [u8]) {
       frame = existing(number)
       if span == :nothing { fail Refusal.no_bytes }
       @check(frame, none, span, writes: direction == :inbound)
-      if @jobs.count(job => not job.is_finished) == 256 { fail Refusal.too_many_transfers }
+      if @jobs.count(job => not job.has_ended) == 256 { fail Refusal.too_many_transfers }
       @touch(frame, none, span, writes: direction == :inbound, is_instant: false)
       @jobs.push(Job { frame, span, direction })
     }
     :move(pick, direction, piece) => @move(@picked(pick), direction, piece, edit buffer)
     :finish(pick) => {
       edit job = @jobs[@picked(pick)]
-      if job.is_finished { fail Refusal.no_such_transfer }
+      if job.has_ended { fail Refusal.no_such_transfer }
       if job.moved < job.span.size { fail Refusal.unfinished }
-      job.is_finished = true
+      job.has_ended = true
     }
     :stop(pick) => {
       edit job = @jobs[@picked(pick)]
-      if job.is_finished { fail Refusal.no_such_transfer }
-      job.is_finished = true
+      if job.has_ended { fail Refusal.no_such_transfer }
+      job.has_ended = true
     }
     :stop_all(number) => {
       frame = existing(number)
       for edit job in @jobs {
-        if job.frame == frame { job.is_finished = true }
+        if job.frame == frame { job.has_ended = true }
       }
     }
   }
@@ -160,18 +154,18 @@ fn Model.run(edit self, step: Step, edit buffer: [u8]) {
 // Returns a transfer's position among all that have begun.
 fn Model.picked(self, pick: Pick) -> Int {
   var numbers = List.filled_by(@jobs.size, number => number)
-  numbers.sort_by(number => (@jobs[number].is_finished, -number))
+  numbers.sort_by(number => (@jobs[number].has_ended, -number))
   numbers.get(pick) else fail Refusal.no_such_transfer
 }
 
 fn Model.holders(self, frame: Frame) -> List<Job> {
-  @jobs.filter(job => job.frame == frame and not job.is_finished)
+  @jobs.filter(job => job.frame == frame and not job.has_ended)
 }
 
 fn Model.move(edit self, number: Int, direction: Direction, piece: Piece, edit buffer: [u8]) {
   job = @jobs[number]
   (start, size) = (job.span.offset + job.moved, job.size_of(piece))
-  if job.is_finished { fail Refusal.no_such_transfer }
+  if job.has_ended { fail Refusal.no_such_transfer }
   if job.direction != direction { fail Refusal.wrong_direction }
   if job.moved + size > job.span.size { fail Refusal.past_end }
 
@@ -415,7 +409,7 @@ fn expect_same_state(mapper: Mapper, model: Model) {
 
 fn expect_same_transfers(mapper: Mapper, handles: [Transfer], model: Model) {
   for number, job in model.jobs {
-    if job.is_finished {
+    if job.has_ended {
       expect mapper.bytes_left(handles[number]) fails :no_such_transfer
     } else {
       expect mapper.bytes_left(handles[number]) == job.size_of(:rest)
