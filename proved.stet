@@ -1,7 +1,7 @@
 // The rules of SPEC.md and NOTES.md, each as a claim about a run of real calls. The package's users
 // can't import this file.
 
-part proofs/example_laws, proofs/savings, proofs/transfer_laws
+part proofs/calls, proofs/example_laws, proofs/savings, proofs/transfer_laws
 
 import ./examples/readme
 import ./frame_state { Action, Agent }
@@ -9,23 +9,6 @@ import ./internal/units { one_if }
 import ./vcache {
   Color, Counts, Direction, Frame, Geometry, Hold, Mapper, Offset, Page, Permission, Transfer,
 }
-
-pub type Call =
-  | map(Page, Frame, Permission)
-  | unmap(Page)
-  | unmap_all(Frame)
-  | protect(Page, Permission)
-  | reuse(Page, Frame)
-  | read(Page, Int, u16)
-  | write(Page, Int, List<u8>)
-  | device_read(Frame, Int, u16)
-  | device_write(Frame, Int, List<u8>)
-  | begin_transfer(Frame, Int, Int, Direction)
-  | move_out(Transfer, u16)
-  | move_in(Transfer, List<u8>)
-  | finish_transfer(Transfer)
-  | stop_transfer(Transfer)
-  | stop_all(Frame)
 
 // A read through any alias, or by a device if there's none, sees the latest write. It makes any
 // calls on a new machine, and returns the last value written to one byte, and what a read then
@@ -52,7 +35,7 @@ pub fn read_after(
     invariant mapper.holders(frame, :inbound) == 0
       or any made in calls[..done] { begins_filling(made, frame) }
 
-    if run(edit mapper, call, frame, at) is some(byte) { latest = byte }
+    if byte_written(edit mapper, call, frame, at) is some(byte) { latest = byte }
   }
 
   if alias is some(page) and mapper.mapping(page)?.frame == frame {
@@ -69,7 +52,7 @@ spec fn begins_filling(call: Call, frame: Frame) -> Bool {
 }
 
 // Makes a call, and returns what it wrote to one byte of a frame, if it did.
-fn run(edit mapper: Mapper, call: Call, frame: Frame, at: Offset) -> u8? {
+fn byte_written(edit mapper: Mapper, call: Call, frame: Frame, at: Offset) -> u8? {
   proved require mapper.is_coherent()
   claim mapper.is_coherent()
   claim mapper.byte_at(frame, at) == (result else (old mapper).byte_at(frame, at))
@@ -91,39 +74,6 @@ fn run(edit mapper: Mapper, call: Call, frame: Frame, at: Offset) -> u8? {
 
 fn byte_for(at: Offset, offset: Int, bytes: [u8]) -> u8? {
   if 0 <= offset <= at and at - offset < bytes.size { bytes[at - offset] } else { none }
-}
-
-// Makes a call, and returns the bytes that it read.
-fn make(edit mapper: Mapper, call: Call) -> List<u8> {
-  var out = List.filled(bytes_wanted(call), u8(0))
-  match call {
-    :map(page, frame, permission) => mapper.map(page, frame, permission)
-    :unmap(page) => mapper.unmap(page)
-    :unmap_all(frame) => mapper.unmap_all(frame)
-    :protect(page, permission) => mapper.protect(page, permission)
-    :reuse(page, frame) => mapper.reuse(page, frame)
-    :write(page, offset, bytes) => mapper.write(page, offset, bytes)
-    :device_write(frame, offset, bytes) => mapper.device_write(frame, offset, bytes)
-    :read(page, offset, _) => mapper.read(page, offset, edit out)
-    :device_read(frame, offset, _) => mapper.device_read(frame, offset, edit out)
-    :begin_transfer(frame, offset, length, direction) => {
-      _ = mapper.begin_transfer(frame, offset, length, direction)
-    }
-    :move_out(transfer, _) => mapper.move_out(transfer, edit out)
-    :move_in(transfer, bytes) => mapper.move_in(transfer, bytes)
-    :finish_transfer(transfer) => mapper.finish_transfer(transfer)
-    :stop_transfer(transfer) => { _ = mapper.stop_transfer(transfer) }
-    :stop_all(frame) => { _ = mapper.stop_all(frame) }
-  }
-
-  out
-}
-
-fn bytes_wanted(call: Call) -> u16 {
-  match call {
-    :read(_, _, size) | :device_read(_, _, size) | :move_out(_, size) => size
-    else => 0
-  }
 }
 
 // Aliases that land on the same cache positions never cause a flush between them. It makes any
@@ -286,62 +236,4 @@ fn Tally.add(edit self, before: Counts, after: Counts) {
   @calls += 1
   @flushes += after.flushes - before.flushes
   @purges += after.purges - before.purges
-}
-
-// A read or a write of at least one byte of a frame. A long transfer's use is its beginning.
-data Use { frame: Frame, agent: Agent, action: Action }
-
-// Makes a call, and returns its use of a frame, if it had one and wasn't refused.
-fn observe(edit mapper: Mapper, call: Call) -> Use? {
-  claim has_made(old mapper, mapper, result)
-  claim if result is none and call is not :move_in(_, _) { mapper.has_same_memory(old mapper) }
-  claim every page: Page {
-    if (old mapper).access(page) != :closed and mapper.is_current(page) {
-      mapper.access(page) != :closed
-    }
-  }
-
-  claim is_metered(old mapper, mapper, frame_of(old mapper, call), result)
-
-  use = intended_use(mapper, call)
-  _ = make(edit mapper, call) catch _ { return none }
-  use
-}
-
-spec fn has_made(before: Mapper, after: Mapper, use: Use?) -> Bool {
-  match use {
-    some(made) => after.has_prepared(before, made.frame, made.agent, made.action)
-    none => after.has_cleaned_nothing(before) and every frame: Frame, color: Color {
-      after.status_of(frame, color) == before.status_of(frame, color)
-    }
-  }
-}
-
-fn intended_use(mapper: Mapper, call: Call) -> Use? {
-  match call {
-    :read(page, _, size) if size > 0 => use_through(mapper, page, :read)
-    :write(page, _, bytes) if bytes.size > 0 => use_through(mapper, page, writing(bytes.size))
-    :device_read(frame, _, size) if size > 0 => Use { frame, agent: :device, action: :read }
-    :device_write(frame, _, bytes) if bytes.size > 0 => Use {
-      frame,
-      agent: :device,
-      action: writing(bytes.size),
-    }
-    :begin_transfer(frame, _, _, :outbound) => Use { frame, agent: :device, action: :read }
-    :begin_transfer(frame, _, _, :inbound) => Use { frame, agent: :device, action: :write }
-    :reuse(page, frame) => Use {
-      frame,
-      agent: :processor(mapper.color_of(page)),
-      action: :overwrite,
-    }
-    else => none
-  }
-}
-
-fn use_through(mapper: Mapper, page: Page, action: Action) -> Use? {
-  Use { frame: try mapper.mapping(page)?.frame, agent: :processor(mapper.color_of(page)), action }
-}
-
-fn writing(size: Int) -> Action {
-  if size == vcache.page_size { :overwrite } else { :write }
 }

@@ -37,42 +37,12 @@ spec fn eager_aliases_are_current(mapper: Mapper) -> Bool {
   }
 }
 
-// The frame that a call is about. One with a bad page or handle is refused, so any will do.
-spec fn frame_of(mapper: Mapper, call: Call) -> Frame {
-  match call {
-    :map(_, frame, _) | :unmap_all(frame) | :reuse(_, frame) => frame
-    :device_read(frame, _, _) | :device_write(frame, _, _) => frame
-    :begin_transfer(frame, _, _, _) | :stop_all(frame) => frame
-    :move_out(transfer, _)
-      | :move_in(transfer, _)
-      | :finish_transfer(transfer)
-      | :stop_transfer(transfer) => mapper.progress(transfer)?.frame else Frame(0)
-    :unmap(page) | :protect(page, _) | :read(page, _, _) | :write(page, _, _) =>
-      mapper.mapping(page)?.frame else Frame(0)
-  }
-}
-
 // Whether the savings have gained as much as one frame has put off, and no other has changed.
 spec fn has_paid_for(before: Mapper, after: Mapper, frame: Frame) -> Bool {
   gain = after.counts().flushes_saved() - before.counts().flushes_saved()
   gain >= put_off(after, frame) - put_off(before, frame) and every other: Frame {
     other == frame or put_off(after, other) == put_off(before, other)
   }
-}
-
-// Whether the eager layer has followed a call, and been charged if it gave up an alias.
-spec fn is_metered(before: Mapper, after: Mapper, frame: Frame, use: Use?) -> Bool {
-  (previous, alias) = (before.eager_alias(frame), after.eager_alias(frame))
-  charge = after.counts().eager_flushes - before.counts().eager_flushes
-  user: Agent = if alias is some(page) { :processor(after.color_of(page)) } else { :device }
-  follows_call = match use {
-    some(made) => made.frame == frame and made.agent == user
-    none => alias is none or alias == previous
-  }
-
-  follows_call
-    and after.has_eager_alias(before, frame, alias)
-    and charge >= one_if(previous is not none and previous != alias)
 }
 
 proof fn call_is_paid_for(before: Mapper, after: Mapper, frame: Frame, use: Use?) {
