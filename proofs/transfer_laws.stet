@@ -133,36 +133,31 @@ pub proof fn access_suits_hold(mapper: Mapper, page: Page, transfer: Transfer) {
   }
 }
 
-// A finished transfer's handle is never good again, whatever has begun since.
-pub fn is_good_after_finishing(edit mapper: Mapper, transfer: Transfer, calls: [Call]) -> Bool {
-  claim succeeds == ((old mapper).progress(transfer)?.bytes_left() == 0)
-  claim if succeeds { make.calls.size == calls.size }
-  claim if succeeds { not result }
+// A transfer's handle is never good again once any call has ended it, whatever has begun since. It
+// makes `ending` and then the calls, and returns whether the handle is bad.
+pub fn is_bad_after_ending(
+  edit mapper: Mapper,
+  transfer: Transfer,
+  ending: Call,
+  calls: [Call],
+) -> Bool {
+  spec progress = (old mapper).progress(transfer)
+  spec is_ending = progress is some(earlier) and ends(ending, transfer, earlier.frame)
 
-  mapper.finish_transfer(transfer)
+  claim if ending == :finish_transfer(transfer) { succeeds == (progress?.bytes_left() == 0) }
+  claim if ending == :stop_transfer(transfer) { succeeds == (progress is not none) }
+  claim if progress is some(earlier) and ending == :stop_all(earlier.frame) { succeeds }
+  claim if succeeds { make.calls.size == 1 + calls.size }
+  claim if succeeds and is_ending { result }
+
+  _ = make(edit mapper, ending)
   for call in calls {
-    invariant mapper.has_ended(transfer)
+    invariant if is_ending { mapper.has_ended(transfer) }
 
     _ = make(edit mapper, call) catch _ { continue }
   }
 
-  mapper.progress(transfer) is not none
-}
-
-// Nor is a stopped one's, however many bytes it had left.
-pub fn is_good_after_stopping(edit mapper: Mapper, transfer: Transfer, calls: [Call]) -> Bool {
-  claim succeeds == ((old mapper).progress(transfer) is not none)
-  claim if succeeds { make.calls.size == calls.size }
-  claim if succeeds { not result }
-
-  _ = mapper.stop_transfer(transfer)
-  for call in calls {
-    invariant mapper.has_ended(transfer)
-
-    _ = make(edit mapper, call) catch _ { continue }
-  }
-
-  mapper.progress(transfer) is not none
+  mapper.progress(transfer) is none
 }
 
 // A stopped transfer holds nothing, and takes no other's hold with it. It stops one, and returns
@@ -193,26 +188,6 @@ pub fn holds_around_stopping_all(edit mapper: Mapper, frame: Frame) -> (Hold, Si
   before = mapper.hold(frame)
   stopped = mapper.stop_all(frame)
   (before, stopped, mapper.hold(frame))
-}
-
-// None of those handles is ever good again, whatever has begun since.
-pub fn is_good_after_stopping_all(
-  edit mapper: Mapper,
-  frame: Frame,
-  transfer: Transfer,
-  calls: [Call],
-) -> Bool {
-  claim if succeeds { make.calls.size == calls.size }
-  claim if (old mapper).progress(transfer)?.frame == frame { succeeds and not result }
-
-  _ = mapper.stop_all(frame)
-  for call in calls {
-    invariant if (old mapper).progress(transfer)?.frame == frame { mapper.has_ended(transfer) }
-
-    _ = make(edit mapper, call) catch _ { continue }
-  }
-
-  mapper.progress(transfer) is not none
 }
 
 // Makes a call, and returns the bytes that it moved by one transfer, if any.
