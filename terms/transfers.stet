@@ -14,6 +14,16 @@ pub spec fn Mapper.is_held(self, frame: Frame) -> Bool {
   @holders(frame, :outbound) > 0 or @holders(frame, :inbound) > 0
 }
 
-pub spec fn Mapper.has_same_transfers(self, before: Mapper) -> Bool {
+// Whether the table of transfers wasn't touched at all.
+pub spec fn Mapper.has_same_transfer_table(self, before: Mapper) -> Bool {
   identical(@transfers, before.transfers)
+}
+
+// Whether just the same transfers are unfinished, each where it was, and with the same holds.
+// Others may have begun and ended meanwhile.
+pub spec fn Mapper.has_same_progress_and_holds(self, before: Mapper) -> Bool {
+  (every transfer: Transfer { @progress(transfer) == before.progress(transfer) })
+    and every frame: Frame, direction: Direction {
+      @holders(frame, direction) == before.holders(frame, direction)
+    }
 }
