@@ -16,6 +16,8 @@ fn two_frame_mapper() -> Mapper {
   mapper_with_aliases(geometry, frame, [first, aligned, unaligned])
 }
 
+// A read through any alias, or by a device, sees the latest write.
+
 test "unaligned aliases see each other's writes, and each is cleaned only when it has to be" {
   var mapper = two_frame_mapper()
   mapper.write(first, 0, [1])
@@ -41,13 +43,25 @@ test "a write at one of eight colors is read at all of them" {
   expect totals(mapper) == (17, 1, 7, 7)
 }
 
-test "a write closes the aliases that conflict with it, and no others" {
+test "a device reads the latest write, even one that follows an earlier transfer" {
   var mapper = two_frame_mapper()
-  for page in [unaligned, aligned] { expect read_bytes(edit mapper, page, 0, 1) == [0] }
-  mapper.write(first, 0, [1])
-  expect mapper.access(unaligned) == :closed
-  expect mapper.access(aligned) == :readable
+  for byte in [u8(1), 2] {
+    mapper.write(first, 0, [byte])
+    for _ in 0..2 { expect device_bytes(edit mapper, frame, 0, 1) == [byte] }
+  }
+
+  expect totals(mapper) == (2, 2, 0, 0)
 }
+
+test "a device that writes part of a dirty line leaves the rest of it" {
+  var mapper = two_frame_mapper()
+  mapper.write(first, 0, [1, 2])
+  mapper.device_write(frame, 1, [9])
+  expect read_bytes(edit mapper, first, 0, 1) == [1]
+  expect read_bytes(edit mapper, first, 1, 1) == [9]
+}
+
+// Aligned aliases never cause a flush between them.
 
 test "aligned aliases take turns with no flush" {
   var mapper = two_frame_mapper()
@@ -71,6 +85,8 @@ test "dirty lines outlive their mapping, and the next alias of their color gets 
   expect totals(mapper) == (2, 0, 0, 1)
 }
 
+// Lines are cleaned only when a use requires it.
+
 test "a write of a whole page drops another color's dirty lines, but one byte less saves them" {
   var mapper = two_frame_mapper()
   mapper.write(first, page_size - 1, [7])
@@ -78,6 +94,69 @@ test "a write of a whole page drops another color's dirty lines, but one byte le
   expect read_bytes(edit mapper, unaligned, page_size - 1, 1) == [7]
   mapper.write(first, 0, [2; page_size])
   expect totals(mapper) == (3, 1, 1, 0)
+}
+
+test "a device that fills a frame has its dirty lines dropped" {
+  var mapper = two_frame_mapper()
+  mapper.write(first, 0, [1])
+  mapper.device_write(frame, 0, [9; page_size])
+  expect read_bytes(edit mapper, first, 0, 1) == [9]
+  expect totals(mapper) == (2, 0, 1, 0)
+}
+
+test "a device's writes cost one purge, when a cached alias is next used" {
+  var mapper = two_frame_mapper()
+  for page in [first, unaligned] { expect read_bytes(edit mapper, page, 0, 1) == [0] }
+  for byte in [u8(1), 2] { mapper.device_write(frame, 0, [byte]) }
+  expect totals(mapper) == (2, 0, 0, 2)
+  expect read_bytes(edit mapper, first, 0, 1) == [2]
+  expect totals(mapper) == (3, 0, 1, 1)
+}
+
+test "an access of no bytes cleans nothing" {
+  var mapper = two_frame_mapper(), nothing = List<u8>()
+  mapper.write(first, 0, [1])
+  mapper.write(unaligned, page_size, nothing)
+  mapper.read(unaligned, 0, edit nothing)
+  expect totals(mapper) == (1, 0, 0, 0)
+}
+
+test "a transfer that's refused or empty cleans nothing" {
+  var mapper = two_frame_mapper(), nothing = List<u8>()
+  mapper.write(first, 0, [1])
+  expect mapper.device_read(Frame(2), 0, edit nothing) fails :no_such_frame
+  expect mapper.device_write(Frame(2), 0, [1]) fails :no_such_frame
+  expect device_bytes(edit mapper, frame, page_size, 1) fails :outside_page
+  expect mapper.device_write(frame, 1, [1; page_size]) fails :outside_page
+  mapper.device_read(frame, 0, edit nothing)
+  mapper.device_write(frame, 0, nothing)
+  expect totals(mapper) == (1, 0, 0, 0)
+}
+
+// A page has just the access that's safe, and faults only for what it lacks.
+
+test "a write closes the aliases that conflict with it, and no others" {
+  var mapper = two_frame_mapper()
+  for page in [unaligned, aligned] { expect read_bytes(edit mapper, page, 0, 1) == [0] }
+  mapper.write(first, 0, [1])
+  expect mapper.access(unaligned) == :closed
+  expect mapper.access(aligned) == :readable
+}
+
+test "a device's read of a clean frame leaves its aliases open" {
+  var mapper = two_frame_mapper()
+  expect read_bytes(edit mapper, first, 0, 1) == [0]
+  expect device_bytes(edit mapper, frame, 0, 1) == [0]
+  expect read_bytes(edit mapper, first, 0, 1) == [0]
+  expect totals(mapper) == (1, 0, 0, 1)
+}
+
+test "an alias that reads a dirty color can write without a second fault" {
+  var mapper = two_frame_mapper()
+  mapper.write(first, 0, [1])
+  expect read_bytes(edit mapper, aligned, 0, 1) == [1]
+  mapper.write(aligned, 0, [2])
+  expect mapper.counts().faults == 2
 }
 
 test "a page that's made read-only loses its write access at once" {
@@ -106,13 +185,129 @@ test "a reader that's later allowed to write gets that access at its next fault"
   expect totals(mapper) == (3, 0, 0, 1)
 }
 
-test "an access of no bytes cleans nothing" {
-  var mapper = two_frame_mapper(), nothing = List<u8>()
-  mapper.write(first, 0, [1])
-  mapper.write(unaligned, page_size, nothing)
-  mapper.read(unaligned, 0, edit nothing)
-  expect totals(mapper) == (1, 0, 0, 0)
+// A frame's new owner gets none of its old owner's bytes, and one that's only unmapped keeps them.
+
+// Pushes every line of `frame` out of the cache, by reading another frame at each color.
+fn Mapper.evict_everything(edit self) {
+  var out = zeros
+  for page in [Page(12), Page(13), Page(14), Page(15)] {
+    @map(page, Frame(0), :read_only)
+    @read(page, 0, edit out)
+  }
 }
+
+// Returns what memory has of `frame`, without cleaning the cache first.
+fn Mapper.raw_memory(self) -> [u8; page_size] {
+  var out = zeros
+  @machine.device_read(frame, 0, edit out)
+  out
+}
+
+test "reuse takes away the old owner's aliases, unless it's refused" {
+  var mapper = two_frame_mapper()
+  mapper.map(Page(9), Frame(0), :read_only)
+  expect mapper.reuse(Page(9), frame) fails :already_mapped
+  expect mapper.reuse(Page(16), frame) fails :no_such_page
+  expect mapper.reuse(unused, Frame(2)) fails :no_such_frame
+  expect mapper.unmap_all(Frame(2)) fails :no_such_frame
+  for page in [first, aligned, unaligned] { expect read_bytes(edit mapper, page, 0, 1) == [0] }
+
+  mapper.reuse(unused, frame)
+  for page in [first, aligned, unaligned] {
+    expect read_bytes(edit mapper, page, 0, 1) fails :not_mapped
+  }
+
+  expect mapper.mapping(Page(9)) == Mapping { frame: Frame(0), permission: :read_only }
+}
+
+test "a reused frame never gets its old owner's dirty lines, at any color" {
+  (new_owner, purges) = each((first, 0), (Page(8), 0), (unaligned, 1), (unused, 1))
+  var mapper = two_frame_mapper(), expected = zeros
+
+  // The old owner leaves stale lines at one color, and dirty ones at another.
+  mapper.device_write(frame, 0, [6; page_size])
+  expect read_bytes(edit mapper, unaligned, 0, 1) == [6]
+  mapper.write(first, 0, [7; page_size])
+
+  mapper.reuse(new_owner, frame)
+  expect not mapper.raw_memory().has(7)
+  mapper.write(new_owner, 5, [1])
+  mapper.evict_everything()
+  expected[5] = 1
+  expect mapper.raw_memory() == expected
+  expect totals(mapper) == (7, 0, purges, 5 - purges)
+}
+
+test "a secret that reached memory can't be read once its frame is reused" {
+  var mapper = two_frame_mapper()
+  mapper.write(first, 0, "secret")
+  expect device_bytes(edit mapper, frame, 0, 6) == "secret"
+
+  mapper.reuse(each(first, unused), frame)
+  if each(some(aligned), some(unaligned), none) is some(alias) {
+    mapper.map(alias, frame, :read_only)
+    expect read_bytes(edit mapper, alias, 0, 6) == [0; 6]
+  } else {
+    expect device_bytes(edit mapper, frame, 0, 6) == [0; 6]
+  }
+}
+
+test "a device's read of one byte wipes a reused frame in memory, but an empty read doesn't" {
+  var mapper = two_frame_mapper(), nothing = List<u8>()
+  mapper.device_write(frame, 0, [7; page_size])
+  mapper.reuse(unused, frame)
+  mapper.device_read(frame, 0, edit nothing)
+  expect mapper.raw_memory() == [7; page_size]
+  expect device_bytes(edit mapper, frame, 0, 1) == [0]
+  expect mapper.raw_memory() == zeros
+}
+
+test "a frame that an instant write fills for its new owner survives eviction" {
+  var mapper = two_frame_mapper()
+  mapper.write(first, 0, [7; page_size])
+  mapper.unmap_all(frame)
+  expect totals(mapper) == (1, 0, 0, 1)
+  mapper.device_write(frame, 0, [9; page_size])
+  mapper.evict_everything()
+  expect mapper.raw_memory() == [9; page_size]
+}
+
+test "a frame that's unmapped and written keeps its new bytes, and the rest of its old ones" {
+  var mapper = two_frame_mapper(), expected = [u8(7); page_size]
+  mapper.write(first, 0, expected)
+  mapper.unmap_all(frame)
+  if each(some(Page(8)), some(unused), none) is some(page) {
+    mapper.map(page, frame, :read_write)
+    mapper.write(page, 5, [1])
+  } else {
+    mapper.device_write(frame, 5, [1])
+  }
+
+  mapper.evict_everything()
+  expected[5] = 1
+  expect mapper.raw_memory() == expected
+}
+
+// The count of flushes saved is exact.
+
+test "each change of alias, and the last one's unmapping, saves a flush if they're aligned" {
+  var mapper = two_frame_mapper()
+  for page in [first, first, aligned, first] { mapper.write(page, 0, [1]) }
+  mapper.unmap_all(frame)
+  expect mapper.counts() == Counts { faults: 2, flushes: 0, purges: 0, eager_flushes: 3 }
+  expect mapper.counts().flushes_saved() == 3
+}
+
+test "a flush that was only put off stops counting as saved once it's made" {
+  var mapper = two_frame_mapper()
+  mapper.write(first, 0, [1])
+  mapper.unmap(first)
+  expect mapper.counts().flushes_saved() == 1
+  expect read_bytes(edit mapper, unaligned, 0, 1) == [1]
+  expect mapper.counts().flushes_saved() == 0
+}
+
+// A call about something that the machine doesn't have is refused.
 
 test "a bad page, frame or range is refused" {
   var mapper = two_frame_mapper()
@@ -161,186 +356,7 @@ test "each refusal has a message of its own" {
   expect Set.of(Refusal.all.map(refusal => "{refusal}")).size == Refusal.all.size
 }
 
-test "a device reads the latest write, even one that follows an earlier transfer" {
-  var mapper = two_frame_mapper()
-  for byte in [u8(1), 2] {
-    mapper.write(first, 0, [byte])
-    for _ in 0..2 { expect device_bytes(edit mapper, frame, 0, 1) == [byte] }
-  }
-
-  expect totals(mapper) == (2, 2, 0, 0)
-}
-
-test "a device's read of a clean frame leaves its aliases open" {
-  var mapper = two_frame_mapper()
-  expect read_bytes(edit mapper, first, 0, 1) == [0]
-  expect device_bytes(edit mapper, frame, 0, 1) == [0]
-  expect read_bytes(edit mapper, first, 0, 1) == [0]
-  expect totals(mapper) == (1, 0, 0, 1)
-}
-
-test "a device's writes cost one purge, when a cached alias is next used" {
-  var mapper = two_frame_mapper()
-  for page in [first, unaligned] { expect read_bytes(edit mapper, page, 0, 1) == [0] }
-  for byte in [u8(1), 2] { mapper.device_write(frame, 0, [byte]) }
-  expect totals(mapper) == (2, 0, 0, 2)
-  expect read_bytes(edit mapper, first, 0, 1) == [2]
-  expect totals(mapper) == (3, 0, 1, 1)
-}
-
-test "a device that writes part of a dirty line leaves the rest of it" {
-  var mapper = two_frame_mapper()
-  mapper.write(first, 0, [1, 2])
-  mapper.device_write(frame, 1, [9])
-  expect read_bytes(edit mapper, first, 0, 1) == [1]
-  expect read_bytes(edit mapper, first, 1, 1) == [9]
-}
-
-test "a device that fills a frame has its dirty lines dropped" {
-  var mapper = two_frame_mapper()
-  mapper.write(first, 0, [1])
-  mapper.device_write(frame, 0, [9; page_size])
-  expect read_bytes(edit mapper, first, 0, 1) == [9]
-  expect totals(mapper) == (2, 0, 1, 0)
-}
-
-test "a transfer that's refused or empty cleans nothing" {
-  var mapper = two_frame_mapper(), nothing = List<u8>()
-  mapper.write(first, 0, [1])
-  expect mapper.device_read(Frame(2), 0, edit nothing) fails :no_such_frame
-  expect mapper.device_write(Frame(2), 0, [1]) fails :no_such_frame
-  expect device_bytes(edit mapper, frame, page_size, 1) fails :outside_page
-  expect mapper.device_write(frame, 1, [1; page_size]) fails :outside_page
-  mapper.device_read(frame, 0, edit nothing)
-  mapper.device_write(frame, 0, nothing)
-  expect totals(mapper) == (1, 0, 0, 0)
-}
-
-// Pushes every line of `frame` out of the cache, by reading another frame at each color.
-fn Mapper.evict_everything(edit self) {
-  var out = zeros
-  for page in [Page(12), Page(13), Page(14), Page(15)] {
-    @map(page, Frame(0), :read_only)
-    @read(page, 0, edit out)
-  }
-}
-
-// Returns what memory has of `frame`, without cleaning the cache first.
-fn Mapper.raw_memory(self) -> [u8; page_size] {
-  var out = zeros
-  @machine.device_read(frame, 0, edit out)
-  out
-}
-
-test "a reused frame never gets its old owner's dirty lines, at any color" {
-  (new_owner, purges) = each((first, 0), (Page(8), 0), (unaligned, 1), (unused, 1))
-  var mapper = two_frame_mapper(), expected = zeros
-
-  // The old owner leaves stale lines at one color, and dirty ones at another.
-  mapper.device_write(frame, 0, [6; page_size])
-  expect read_bytes(edit mapper, unaligned, 0, 1) == [6]
-  mapper.write(first, 0, [7; page_size])
-
-  mapper.reuse(new_owner, frame)
-  expect not mapper.raw_memory().has(7)
-  mapper.write(new_owner, 5, [1])
-  mapper.evict_everything()
-  expected[5] = 1
-  expect mapper.raw_memory() == expected
-  expect totals(mapper) == (7, 0, purges, 5 - purges)
-}
-
-test "a secret that reached memory can't be read once its frame is reused" {
-  var mapper = two_frame_mapper()
-  mapper.write(first, 0, "secret")
-  expect device_bytes(edit mapper, frame, 0, 6) == "secret"
-
-  mapper.reuse(each(first, unused), frame)
-  if each(some(aligned), some(unaligned), none) is some(alias) {
-    mapper.map(alias, frame, :read_only)
-    expect read_bytes(edit mapper, alias, 0, 6) == [0; 6]
-  } else {
-    expect device_bytes(edit mapper, frame, 0, 6) == [0; 6]
-  }
-}
-
-test "a device's read of one byte wipes a reused frame in memory, but an empty read doesn't" {
-  var mapper = two_frame_mapper(), nothing = List<u8>()
-  mapper.device_write(frame, 0, [7; page_size])
-  mapper.reuse(unused, frame)
-  mapper.device_read(frame, 0, edit nothing)
-  expect mapper.raw_memory() == [7; page_size]
-  expect device_bytes(edit mapper, frame, 0, 1) == [0]
-  expect mapper.raw_memory() == zeros
-}
-
-test "a frame that's unmapped and written keeps its new bytes, and the rest of its old ones" {
-  var mapper = two_frame_mapper(), expected = [u8(7); page_size]
-  mapper.write(first, 0, expected)
-  mapper.unmap_all(frame)
-  if each(some(Page(8)), some(unused), none) is some(page) {
-    mapper.map(page, frame, :read_write)
-    mapper.write(page, 5, [1])
-  } else {
-    mapper.device_write(frame, 5, [1])
-  }
-
-  mapper.evict_everything()
-  expected[5] = 1
-  expect mapper.raw_memory() == expected
-}
-
-test "a frame that an instant write fills for its new owner survives eviction" {
-  var mapper = two_frame_mapper()
-  mapper.write(first, 0, [7; page_size])
-  mapper.unmap_all(frame)
-  expect totals(mapper) == (1, 0, 0, 1)
-  mapper.device_write(frame, 0, [9; page_size])
-  mapper.evict_everything()
-  expect mapper.raw_memory() == [9; page_size]
-}
-
-test "reuse takes away the old owner's aliases, unless it's refused" {
-  var mapper = two_frame_mapper()
-  mapper.map(Page(9), Frame(0), :read_only)
-  expect mapper.reuse(Page(9), frame) fails :already_mapped
-  expect mapper.reuse(Page(16), frame) fails :no_such_page
-  expect mapper.reuse(unused, Frame(2)) fails :no_such_frame
-  expect mapper.unmap_all(Frame(2)) fails :no_such_frame
-  for page in [first, aligned, unaligned] { expect read_bytes(edit mapper, page, 0, 1) == [0] }
-
-  mapper.reuse(unused, frame)
-  for page in [first, aligned, unaligned] {
-    expect read_bytes(edit mapper, page, 0, 1) fails :not_mapped
-  }
-
-  expect mapper.mapping(Page(9)) == Mapping { frame: Frame(0), permission: :read_only }
-}
-
-test "each change of alias, and the last one's unmapping, saves a flush if they're aligned" {
-  var mapper = two_frame_mapper()
-  for page in [first, first, aligned, first] { mapper.write(page, 0, [1]) }
-  mapper.unmap_all(frame)
-  expect mapper.counts() == Counts { faults: 2, flushes: 0, purges: 0, eager_flushes: 3 }
-  expect mapper.counts().flushes_saved() == 3
-}
-
-test "a flush that was only put off stops counting as saved once it's made" {
-  var mapper = two_frame_mapper()
-  mapper.write(first, 0, [1])
-  mapper.unmap(first)
-  expect mapper.counts().flushes_saved() == 1
-  expect read_bytes(edit mapper, unaligned, 0, 1) == [1]
-  expect mapper.counts().flushes_saved() == 0
-}
-
-test "an alias that reads a dirty color can write without a second fault" {
-  var mapper = two_frame_mapper()
-  mapper.write(first, 0, [1])
-  expect read_bytes(edit mapper, aligned, 0, 1) == [1]
-  mapper.write(aligned, 0, [2])
-  expect mapper.counts().faults == 2
-}
+// The layer's state is small.
 
 // Returns the bytes that each extra frame, and each extra page, adds to something in a Mapper.
 fn bytes_per_frame_and_page(measure: fn(Mapper) -> Int?) -> (Int, Int) {
