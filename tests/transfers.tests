@@ -1,9 +1,16 @@
 // Long transfers as an importer sees them, grouped by rule.
 
-import vcache { Direction, Frame, Page, Transfer, page_size }
+import vcache { Direction, Frame, Hold, Mapper, Page, Transfer, page_size }
 import ./helpers { aliased_mapper, device_bytes, moved_bytes, read_bytes, totals }
 
 const frame = Frame(0)
+
+type Ending = finish | stop | stop_all
+
+// Begins `count` outbound transfers of a frame's first `length` bytes.
+fn begin_saves(edit mapper: Mapper, saved: Frame, count: Size, length: Size = 1) -> List<Transfer> {
+  List.filled_by(count, _ => mapper.begin_transfer(saved, 0, length, :outbound))
+}
 
 // An outbound transfer delivers the bytes that its range had when it began.
 
@@ -194,29 +201,25 @@ test "a free frame has no transfers to stop, and stays as it was" {
 
 // A transfer never changes a frame's owner, or shows a new owner the old one's bytes.
 
-test "a frame whose owner has left isn't reused until it has been saved" {
+test "a frame whose owner has left isn't reused until its saves have ended" {
   var mapper = aliased_mapper()
+  (ending, count, length) =
+    each((Ending.finish, 1, 5), (Ending.stop, 1, 5), (Ending.stop_all, 256, 1))
   mapper.write(Page(0), 0, "hello")
-  transfer = mapper.begin_transfer(frame, 0, 5, :outbound)
+  saves = begin_saves(edit mapper, frame, count, length)
   mapper.unmap_all(frame)
   expect mapper.reuse(Page(2), frame) fails :busy
   expect mapper.mapping(Page(2)) is none
 
-  expect moved_bytes(edit mapper, transfer, 5) == "hello"
-  mapper.finish_transfer(transfer)
-  mapper.reuse(Page(2), frame)
-  expect read_bytes(edit mapper, Page(2), 0, 4096) == [0; 4096]
-  expect totals(mapper) == (2, 1, 0, 0)
-}
+  match ending {
+    :finish => {
+      expect moved_bytes(edit mapper, saves[0], 5) == "hello"
+      mapper.finish_transfer(saves[0])
+    }
+    :stop => expect mapper.stop_transfer(saves[0]) == 0
+    :stop_all => expect mapper.stop_all(frame) == 256
+  }
 
-test "a frame whose owner has left can be reused once its save is stopped" {
-  var mapper = aliased_mapper()
-  mapper.write(Page(0), 0, "hello")
-  transfer = mapper.begin_transfer(frame, 0, 5, :outbound)
-  mapper.unmap_all(frame)
-  expect mapper.reuse(Page(2), frame) fails :busy
-
-  expect mapper.stop_transfer(transfer) == 0
   mapper.reuse(Page(2), frame)
   expect read_bytes(edit mapper, Page(2), 0, 4096) == [0; 4096]
   expect totals(mapper) == (2, 1, 0, 0)
@@ -272,44 +275,40 @@ test "a disk that fails halfway leaves an unmapped frame's owner with the rest o
 
 // Once a transfer has ended, its handle is never good again.
 
-test "a late interrupt can't use its finished transfer's handle on the next one" {
+fn expect_bad_handle(edit mapper: Mapper, transfer: Transfer) {
+  var buffer = [u8(8), 9]
+  expect mapper.move_in(transfer, "x") fails :no_such_transfer
+  for size in [1, 2] {
+    expect mapper.move_out(transfer, edit buffer[..size]) fails :no_such_transfer
+  }
+
+  expect buffer == [8, 9]
+  expect mapper.finish_transfer(transfer) fails :no_such_transfer
+  expect mapper.stop_transfer(transfer) fails :no_such_transfer
+  expect mapper.bytes_left(transfer) fails :no_such_transfer
+}
+
+test "a late interrupt can't use its handle on the next transfer, however its own ended" {
   var mapper = aliased_mapper(), buffer = [u8(8), 9]
   first = mapper.begin_transfer(frame, 0, 1, :inbound)
   mapper.move_in(first, "a")
-  mapper.finish_transfer(first)
+  match each(Ending.all) {
+    :finish => mapper.finish_transfer(first)
+    :stop => expect mapper.stop_transfer(first) == 1
+    :stop_all => expect mapper.stop_all(frame) == 1
+  }
 
   second = mapper.begin_transfer(frame, 0, 1, :inbound)
-  expect mapper.move_in(first, "x") fails :no_such_transfer
-  expect mapper.move_out(first, edit buffer) fails :no_such_transfer
-  expect mapper.finish_transfer(first) fails :no_such_transfer
-  expect mapper.bytes_left(first) fails :no_such_transfer
+  expect_bad_handle(edit mapper, first)
+
+  // The next transfer is as it began, and is refused only for its own mistakes.
   expect mapper.move_out(second, edit buffer) fails :wrong_direction
   expect buffer == [8, 9]
   expect mapper.move_in(second, "bc") fails :past_end
   expect mapper.bytes_left(second) == 1
-
   mapper.move_in(second, "b")
   mapper.finish_transfer(second)
-  expect read_bytes(edit mapper, Page(0), 0, 1) == "b"
-}
-
-test "a late interrupt can't use its stopped transfer's handle, or stop a finished one" {
-  var mapper = aliased_mapper()
-  first = mapper.begin_transfer(frame, 0, 1, :inbound)
-  mapper.move_in(first, "a")
-  expect mapper.stop_transfer(first) == 1
-
-  second = mapper.begin_transfer(frame, 0, 1, :inbound)
-  expect mapper.move_in(first, "x") fails :no_such_transfer
-  expect moved_bytes(edit mapper, first, 1) fails :no_such_transfer
-  expect mapper.finish_transfer(first) fails :no_such_transfer
-  expect mapper.stop_transfer(first) fails :no_such_transfer
-  expect mapper.bytes_left(first) fails :no_such_transfer
-  expect mapper.bytes_left(second) == 1
-
-  mapper.move_in(second, "b")
-  mapper.finish_transfer(second)
-  expect mapper.stop_transfer(second) fails :no_such_transfer
+  expect_bad_handle(edit mapper, second)
   expect read_bytes(edit mapper, Page(0), 0, 1) == "b"
 }
 
@@ -322,10 +321,7 @@ test "stopping all of a frame's transfers ends their handles, and another frame'
   expect mapper.stop_all(frame) == 2
 
   later = mapper.begin_transfer(frame, 0, 4, :inbound)
-  expect mapper.move_in(first, "x") fails :no_such_transfer
-  expect mapper.finish_transfer(first) fails :no_such_transfer
-  expect mapper.stop_transfer(second) fails :no_such_transfer
-  expect mapper.bytes_left(second) fails :no_such_transfer
+  for stopped in [first, second] { expect_bad_handle(edit mapper, stopped) }
   expect mapper.bytes_left(later) == 4 and mapper.bytes_left(elsewhere) == 1
   expect mapper.hold(Frame(1)) == :held(:inbound, 1)
 }
@@ -333,53 +329,47 @@ test "stopping all of a frame's transfers ends their handles, and another frame'
 // The table has 256 places.
 
 test "256 transfers can be unfinished, and instant ones don't count" {
-  var mapper = aliased_mapper(), handles = List<Transfer>()
-  for _ in 0..256 { handles.push(mapper.begin_transfer(frame, 0, 1, :outbound)) }
+  var mapper = aliased_mapper()
+  _ = begin_saves(edit mapper, frame, 256)
   expect mapper.hold(frame) == :held(:outbound, 256)
   expect mapper.begin_transfer(Frame(1), 0, 1, :outbound) fails :too_many_transfers
   expect mapper.begin_transfer(frame, 0, 1, :inbound) fails :busy
   expect device_bytes(edit mapper, frame, 0, 1) == [0]
+}
 
-  transfer = handles[each(0, 100, 255)]
-  expect moved_bytes(edit mapper, transfer, 1) == [0]
-  mapper.finish_transfer(transfer)
-  expect mapper.begin_transfer(Frame(1), 0, 1, :outbound) != transfer
+test "a transfer gives up its place however it ends, and the next one there has a new handle" {
+  var mapper = aliased_mapper()
+  saves = begin_saves(edit mapper, frame, 256)
+  expect mapper.begin_transfer(Frame(1), 0, 1, :outbound) fails :too_many_transfers
+
+  (ending, transfer) = (each(Ending.all), saves[each(0, 100, 255)])
+  match ending {
+    :finish => {
+      expect moved_bytes(edit mapper, transfer, 1) == [0]
+      mapper.finish_transfer(transfer)
+    }
+    :stop => expect mapper.stop_transfer(transfer) == 0
+    :stop_all => expect mapper.stop_all(frame) == 256
+  }
+
+  (freed, hold) = if ending == :stop_all {
+    (256, Hold.free)
+  } else {
+    (1, Hold.held(:outbound, 255))
+  }
+
+  expect mapper.hold(frame) == hold
+  expect not begin_saves(edit mapper, Frame(1), freed).has(transfer)
+  expect mapper.begin_transfer(Frame(1), 0, 1, :outbound) fails :too_many_transfers
 }
 
 test "one transfer too many keeps the dirty lines that it would have flushed" {
   var mapper = aliased_mapper()
   mapper.write(Page(0), 0, "hello")
-  for _ in 0..256 { _ = mapper.begin_transfer(Frame(1), 0, 1, :outbound) }
+  _ = begin_saves(edit mapper, Frame(1), 256)
   expect mapper.begin_transfer(frame, 0, page_size, :inbound) fails :too_many_transfers
   expect read_bytes(edit mapper, Page(0), 0, 5) == "hello"
   expect totals(mapper) == (1, 0, 0, 0)
-}
-
-test "a stopped transfer gives up its place among the 256" {
-  var mapper = aliased_mapper(), handles = List<Transfer>()
-  for _ in 0..256 { handles.push(mapper.begin_transfer(frame, 0, 1, :outbound)) }
-  expect mapper.begin_transfer(Frame(1), 0, 1, :outbound) fails :too_many_transfers
-
-  transfer = handles[each(0, 100, 255)]
-  expect mapper.stop_transfer(transfer) == 0
-  expect mapper.hold(frame) == :held(:outbound, 255)
-  expect mapper.begin_transfer(Frame(1), 0, 1, :outbound) != transfer
-}
-
-test "stopping all of a full table's transfers frees their frame, and all 256 places" {
-  var mapper = aliased_mapper()
-  mapper.write(Page(0), 0, "hello")
-  for _ in 0..256 { _ = mapper.begin_transfer(frame, 0, 1, :outbound) }
-  mapper.unmap_all(frame)
-  expect mapper.reuse(Page(2), frame) fails :busy
-
-  expect mapper.stop_all(frame) == 256
-  mapper.reuse(Page(2), frame)
-  expect read_bytes(edit mapper, Page(2), 0, 4096) == [0; 4096]
-  expect totals(mapper) == (2, 1, 0, 0)
-
-  for _ in 0..256 { _ = mapper.begin_transfer(Frame(1), 0, 1, :outbound) }
-  expect mapper.begin_transfer(Frame(1), 0, 1, :outbound) fails :too_many_transfers
 }
 
 test "when two frames share a full table, stopping all of one's gives up just its places" {
@@ -393,7 +383,7 @@ test "when two frames share a full table, stopping all of one's gives up just it
   expect mapper.bytes_left(handles[255]) fails :no_such_transfer
   expect mapper.bytes_left(handles[254]) == 1
 
-  for _ in 0..128 { _ = mapper.begin_transfer(Frame(2), 0, 1, :outbound) }
+  _ = begin_saves(edit mapper, Frame(2), 128)
   expect mapper.begin_transfer(Frame(2), 0, 1, :outbound) fails :too_many_transfers
 }
 
