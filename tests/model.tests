@@ -9,6 +9,7 @@ import ../machine { Entry, Machine }
 
 const pages = 18
 const frames = 3
+const picks = 4
 
 // Each of these includes one number that the machine doesn't have.
 type PageNumber = u32 where it <= pages
@@ -27,7 +28,7 @@ table Span     | offset: Int | size: Size {
 }
 
 // Chooses a transfer. The unfinished ones come first, and then those that have ended, newest first.
-type Pick = u8 where it < 4
+type Pick = u8 where it < picks
 
 // How many of a transfer's remaining bytes to move.
 type Piece = nothing | one_byte | half | rest | too_many
@@ -483,6 +484,8 @@ fn expect_agreement(geometry: Geometry, steps: [Step]) {
   }
 }
 
+// The runs.
+
 fn each_geometry() -> Geometry { Geometry { pages, frames, colors: each(1, 2, 4, 8) } }
 
 test "short runs agree with a machine that has no cache" (steps: List<Step>) {
@@ -490,78 +493,76 @@ test "short runs agree with a machine that has no cache" (steps: List<Step>) {
   expect_agreement(each_geometry(), aliases + steps)
 }
 
-// Mostly reads and writes, so that aliases live long enough to conflict and to evict each other.
-fn random_step(edit rng: random.Rng) -> Step {
+// What a long run has among its steps. Each mix adds to the one before it.
+type Mix = instant | finishing | stopping | dying_drivers
+
+// How many steps of each kind a run of each mix has. Reads and writes are common, so that aliases
+// live long enough to conflict and to evict each other. Long transfers end often enough that a
+// frame is free about as often as it's held. Dying drivers begin more, so there are often several
+// to stop.
+table Kind     | instant: Size | finishing: Size | stopping: Size | dying_drivers: Size {
+  map          | 1000          | 500             | 500            | 175
+  unmap        | 120           | 60              | 60             | 21
+  unmap_all    | 40            | 20              | 20             | 7
+  protect      | 160           | 80              | 80             | 28
+  reuse        | 80            | 40              | 40             | 14
+  read         | 1400          | 700             | 700            | 245
+  write        | 800           | 400             | 400            | 140
+  device_read  | 200           | 100             | 100            | 35
+  device_write | 200           | 100             | 100            | 35
+  begin        | 0             | 400             | 360            | 600
+  move_any     | 0             | 600             | 540            | 150
+  move_rest    | 0             | 400             | 360            | 100
+  finish       | 0             | 600             | 540            | 150
+  stop         | 0             | 0               | 200            | 100
+  stop_all     | 0             | 0               | 0              | 200
+}
+
+fn Kind.count_in(self, mix: Mix) -> Size {
+  match mix {
+    :instant => @instant
+    :finishing => @finishing
+    :stopping => @stopping
+    :dying_drivers => @dying_drivers
+  }
+}
+
+fn random_step(edit rng: random.Rng, kind: Kind) -> Step {
   page = u32(rng.below(pages + 1))
   frame = u32(rng.below(frames + 1))
   span = Span.all[rng.below(Span.all.size)]
   permission: Permission = if rng.chance(0.2) { :read_only } else { :read_write }
-  match rng.below(100) {
-    0 => :unmap_all(frame)
-    1..=2 => :reuse(page, frame)
-    3..=5 => :unmap(page)
-    6..=9 => :protect(page, permission)
-    10..=14 => :device_read(frame, span)
-    15..=19 => :device_write(frame, span)
-    20..=44 => :map(page, frame, permission)
-    45..=64 => :write(page, span)
-    else => :read(page, span)
+  direction = Direction.all[rng.below(Direction.all.size)]
+  any_pick: Pick = u8(rng.below(picks))
+
+  // A device mostly goes on with the newest transfer, so that many get to their end.
+  likely_pick: Pick = if rng.chance(0.6) { 0 } else { any_pick }
+  match kind {
+    :map => :map(page, frame, permission)
+    :unmap => :unmap(page)
+    :unmap_all => :unmap_all(frame)
+    :protect => :protect(page, permission)
+    :reuse => :reuse(page, frame)
+    :read => :read(page, span)
+    :write => :write(page, span)
+    :device_read => :device_read(frame, span)
+    :device_write => :device_write(frame, span)
+    :begin => :begin(frame, span, direction)
+    :move_any => :move(likely_pick, direction, Piece.all[rng.below(Piece.all.size)])
+    :move_rest => :move(likely_pick, direction, :rest)
+    :finish => :finish(likely_pick)
+    :stop => :stop(any_pick)
+    :stop_all => :stop_all(frame)
   }
 }
 
-test "long runs agree with a machine that has no cache" {
+test "long runs of each mix agree with a machine that has no cache" {
+  mix = each(Mix.all)
   var rng = random.new(each(0..3)), steps = List<Step>()
-  for _ in 0..4000 { steps.push(random_step(edit rng)) }
-  expect_agreement(each_geometry(), steps)
-}
-
-// These finish often enough that a frame is free about as often as it's held.
-fn random_transfer_step(edit rng: random.Rng) -> Step {
-  pick: Pick = if rng.chance(0.6) { 0 } else { u8(rng.below(4)) }
-  direction = Direction.all[rng.below(2)]
-  match rng.below(10) {
-    0..=1 => :begin(u32(rng.below(frames + 1)), Span.all[rng.below(Span.all.size)], direction)
-    2..=4 => :move(pick, direction, Piece.all[rng.below(Piece.all.size)])
-    5..=6 => :move(pick, direction, :rest)
-    else => :finish(pick)
-  }
-}
-
-test "long runs agree while several devices move their bytes among the other calls" {
-  var rng = random.new(each(0..3)), steps = List<Step>()
-  for _ in 0..4000 {
-    steps.push(if rng.chance(0.5) { random_transfer_step(edit rng) } else { random_step(edit rng) })
+  for kind in Kind.all {
+    for _ in 0..kind.count_in(mix) { steps.push(random_step(edit rng, kind)) }
   }
 
-  expect_agreement(each_geometry(), steps)
-}
-
-test "long runs agree when transfers are also stopped, at any point" {
-  var rng = random.new(each(0..3)), steps = List<Step>()
-  for _ in 0..4000 {
-    steps.push(match rng.below(20) {
-      0 => :stop(u8(rng.below(4)))
-      1..=9 => random_transfer_step(edit rng)
-      else => random_step(edit rng)
-    })
-  }
-
-  expect_agreement(each_geometry(), steps)
-}
-
-test "long runs agree when drivers die, and all of a frame's transfers are stopped" {
-  var rng = random.new(each(0..3)), steps = List<Step>()
-  for _ in 0..2000 {
-    frame = u32(rng.below(frames + 1))
-    steps.push(match rng.below(20) {
-      0..=1 => :stop_all(frame)
-      // With these as well, a frame often has several transfers to stop.
-      2..=6 => :begin(frame, Span.all[rng.below(Span.all.size)], Direction.all[rng.below(2)])
-      7 => :stop(u8(rng.below(4)))
-      8..=12 => random_transfer_step(edit rng)
-      else => random_step(edit rng)
-    })
-  }
-
+  rng.shuffle(edit steps)
   expect_agreement(each_geometry(), steps)
 }
