@@ -7,34 +7,27 @@ const pages = 1 << 20
 const frames = 1 << 16
 const geometry = Geometry { pages, frames, colors: 8 }
 
+// Each workload with this limit takes a second or two, unless its calls search what they shouldn't.
+const time_limit = 15s
+
 fn main() {
   var mapper = Mapper.new(geometry)
-  start = Clock.monotonic()
-  crowd_one_frame(edit mapper)
-  if Clock.monotonic() - start > 15s { panic("calls get slower as a frame gains aliases") }
+  limited("calls get slower as a frame gains aliases", () => crowd_one_frame(edit mapper))
 
   time_fault_beside(1000, is_shuffled: false)
   time_fault_beside(pages, is_shuffled: false)
   time_fault_beside(pages, is_shuffled: true)
 
   use_every_frame(edit mapper)
-  transfers_start = Clock.monotonic()
-  keep_every_transfer_going(edit mapper)
-  if Clock.monotonic() - transfers_start > 15s { panic("transfers are slow on a large machine") }
-
-  stops_start = Clock.monotonic()
-  stop_transfers_short(edit mapper)
-  if Clock.monotonic() - stops_start > 15s { panic("stopping is slow on a large machine") }
-
-  deaths_start = Clock.monotonic()
-  free_abandoned_frames(edit mapper)
-  if Clock.monotonic() - deaths_start > 15s { panic("stop_all is slow on a large machine") }
+  limited("transfers are slow on a large machine", () => keep_every_transfer_going(edit mapper))
+  limited("stopping is slow on a large machine", () => stop_transfers_short(edit mapper))
+  limited("stop_all is slow on a large machine", () => free_abandoned_frames(edit mapper))
 
   counts = mapper.counts()
   Console.print("{counts.flushes_saved()} of {counts.eager_flushes} flushes saved")
 }
 
-// This takes a fraction of a second, unless a fault or an unmapping searches a frame's aliases.
+// Makes every page an alias of one frame, to catch a fault or an unmapping that searches them all.
 fn crowd_one_frame(edit mapper: Mapper) {
   timed("map", pages, n => mapper.map(Page(n), Frame(0), :read_write))
   timed(
@@ -84,6 +77,8 @@ fn time_fault_beside(open: Size, is_shuffled: Bool) {
   }
 }
 
+// Maps each frame at the page of its own number, which later workloads rely on, and the other pages
+// at random. Then it reads and writes all over the machine.
 fn use_every_frame(edit mapper: Mapper) {
   timed("reuse", frames, n => mapper.reuse(Page(n), Frame(n)))
 
@@ -112,7 +107,7 @@ fn use_every_frame(edit mapper: Mapper) {
   })
 }
 
-// This takes about a second, unless a transfer's calls search the frames or the pages.
+// Finishes 18 million transfers, to catch a call of theirs that searches the frames or the pages.
 fn keep_every_transfer_going(edit mapper: Mapper) {
   // The table is all but full, and each new range has to be compared with all of these.
   crowded = Frame(frames - 1)
@@ -145,7 +140,7 @@ fn keep_every_transfer_going(edit mapper: Mapper) {
   timed("transfer, with no others", 16 * pages, n => fill_word(edit mapper, crowded, n))
 }
 
-// This takes about a second too, unless stopping searches the frames or the pages.
+// Stops 17 million transfers, to catch a `stop_transfer` that searches the frames or the pages.
 fn stop_transfers_short(edit mapper: Mapper) {
   timed("write, and stop a transfer of the whole frame", frames, n => {
     mapper.write(Page(n), 4092, n.le_bytes())
@@ -162,7 +157,7 @@ fn stop_transfers_short(edit mapper: Mapper) {
   timed("stopped transfer", 16 * pages, n => fill_word_and_stop(edit mapper, Frame(frames - 1), n))
 }
 
-// So does this, unless stopping all of a frame's transfers searches the frames or the pages.
+// Calls `stop_all` 3 million times, to catch one that searches the frames or the pages.
 fn free_abandoned_frames(edit mapper: Mapper) {
   timed("stop all, on a free frame", pages, n => abandon(edit mapper, Frame(n % frames), 0))
   timed("begin one, and stop all", 2 * pages, n => abandon(edit mapper, Frame(n % frames), 1))
@@ -198,6 +193,16 @@ fn check_device_word(edit mapper: Mapper, frame: Frame, expected: u32) {
   var word = [u8(0); 4]
   mapper.device_read(frame, 0, edit word)
   if word != expected.le_bytes() { panic("a device missed the latest write") }
+}
+
+// Runs a workload. If that takes longer than the limit, it logs `complaint` and panics.
+fn limited<E>(complaint: Str, workload: fn() fails E) fails E {
+  start = Clock.monotonic()
+  workload()
+  if Clock.monotonic() - start > time_limit {
+    Log.line("{complaint}")
+    panic("a workload took longer than its limit")
+  }
 }
 
 fn timed<E>(label: Str, count: u32, step: fn(u32) fails E) fails E {
