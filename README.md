@@ -1,11 +1,30 @@
 # vcache
 
-A mapping layer that keeps a virtually indexed cache correct when one physical page (a *frame*) has
-several addresses (its *aliases*). It puts off each flush until a fault or a device needs it, and
-counts the flushes that this saves. It's for kernel authors, and comes with the invented machine
-that it runs on.
+Some small processors index their caches by virtual address. If one physical page has two addresses,
+the cache can then have two copies of its bytes, and a read can miss the latest write. This package
+is a mapping layer that prevents that, for kernel authors, and it comes with the invented machine
+that it runs on. It puts off work on the cache until that's needed, and counts how much this saves.
 
-Add it with `stet add PATH/TO/THIS/FOLDER kernel/vcache`, and then:
+## The machine and its words
+The machine has one processor and one address space. Its pages have 4,096 bytes, and its cache lines
+have 32. The cache is direct-mapped, write-back and physically tagged, and devices bypass it.
+
+- A *frame* is a physical page, and its *aliases* are the virtual pages that are mapped to it.
+- The cache is the size of 1, 2, 4 or 8 pages, and each page-sized part is a *color*. The low bits
+  of a page's number choose its color. Aliases are *aligned* if they have the same one, and then
+  they share their lines.
+- A line is *dirty* if it has a write that memory doesn't have yet. A *flush* removes a frame's
+  lines from one color and writes the dirty ones back, and a *purge* only removes them. To *clean*
+  is to do either.
+- An access *faults* if the page table doesn't allow it at the moment. The layer then cleans what's
+  in the way and tries again, so a caller only sees a fault in the counts. An alias is *open* from
+  its own fault until the layer takes its access away, and otherwise it's *closed*.
+- A *transfer* is a device's read or write of a range inside one frame. An *instant transfer* takes
+  one call. A *long transfer* moves its bytes in pieces, while other calls go on.
+
+## A first program
+In your own project, run `stet add PATH/TO/THIS/FOLDER kernel/vcache`. Save this as src/main.stet,
+and run it with `stet run src/main.stet`. A `Mapper` is the layer, together with its machine.
 
 ```stet
 import kernel/vcache { Frame, Geometry, Mapper, Page }
@@ -24,34 +43,38 @@ fn main() {
 }
 ```
 
-For a longer tour, run `stet build demo/main.stet -o tmp/demo && tmp/demo`.
+Savings are counted against an *eager layer*, which lets one alias of a frame use the cache at a
+time, and a purge is charged as a flush. Here the eager layer would have flushed before both reads.
 
+In this folder, `stet run examples/readme.stet` runs the same program, and `stet run demo/main.stet`
+gives a longer tour.
+
+## The calls
 | A Mapper's call | What it does |
 |-|-|
-| `map`, `unmap`, `protect`, `unmap_all` | Change mappings, without touching the cache. |
-| `read`, `write` | Have the processor access a range inside one page, and handle its fault. |
-| `device_read`, `device_write` | Have a device access a range inside one frame, in an *instant transfer*. |
-| `begin_transfer`, `move_out`, `move_in`, `finish_transfer` | Have a device access such a range in pieces, while other calls go on. |
-| `stop_transfer` | Ends such a transfer where it stands, and returns how many bytes it had moved. |
-| `stop_all` | Stops each of a frame's unfinished transfers, and returns how many it stopped. |
-| `bytes_left`, `hold` | Say what a transfer has yet to move, and whether a frame is `:free` or `:held(direction, count)`. |
+| `map`, `protect`, `unmap`, `unmap_all` | Change mappings, without touching the cache or a frame's bytes. |
 | `reuse` | Takes a frame from its old aliases, and maps it for a new owner, full of zeros. |
-| `mapping`, `status` | Say what a page is mapped to, and what a color may hold of a frame. |
+| `read`, `write` | Have the processor access a range inside one page, and handle its fault. |
+| `device_read`, `device_write` | Make an instant transfer. |
+| `begin_transfer`, `move_out`, `move_in`, `finish_transfer` | Make a long transfer. |
+| `stop_transfer` | Ends a long transfer where it stands, and returns how many bytes it had moved. |
+| `stop_all` | Stops all of a frame's long transfers, and returns how many it stopped. |
+| `bytes_left`, `hold` | Say what a long transfer has yet to move, and whether a frame is `:free` or `:held(direction, count)`. |
+| `mapping`, `status` | Say what a page is mapped to, and what a color may have of a frame. |
 | `geometry`, `color_of`, `access` | Give the machine's sizes, a page's color, and what a page can do without a fault. |
 | `counts` | Gives the faults, flushes and purges so far, and `flushes_saved()`. |
 
-A bad page, frame, range, permission or handle fails with a `Refusal`. Savings are counted against
-an eager layer that lets one alias of a frame use the cache at a time, and a purge is charged as a
-flush.
+A call with a bad page, frame, range, permission or handle fails with a `Refusal`.
 
-`status` takes a color from 0 to 7, and says that one of those is empty if the machine doesn't have
-it. Any other number is a panic, so check one that may be out of range with `Color.of(number)`.
-
-## Changing owners
+### Changing owners
 A frame changes owners only by `reuse`, or by `unmap_all` and then an instant write of the whole
-frame. A transfer that takes time never changes its owner, so reuse the frame first.
+frame. A long transfer never changes its owner, so reuse the frame first.
 
-## Transfers that take time
+### Long transfers
+`begin_transfer` does all of a long transfer's cleaning, and returns its handle. The device then
+writes the frame by `move_in` if the transfer is `:inbound`, or reads it by `move_out` if it's
+`:outbound`. The transfer *ends* when it's finished or stopped, and until then it's *unfinished*.
+
 ```stet
 // Gives a frame to a new owner at `page`, and loads two sectors into it from a disk.
 pub fn load_sectors(edit mapper: Mapper, page: Page, frame: Frame, first: [u8], second: [u8]) {
@@ -68,18 +91,15 @@ pub fn load_sectors(edit mapper: Mapper, page: Page, frame: Frame, first: [u8], 
 }
 ```
 
-The device writes the frame by `move_in` in an `:inbound` transfer, and reads it by `move_out` in an
-`:outbound` one. Beginning does all of its cleaning. From then until it's finished or stopped, the
-transfer is *unfinished* and *holds* its whole frame, and these are refused as `busy`:
+An unfinished transfer *holds* its whole frame, and calls that conflict with it are refused as
+`busy`. In this table, a transfer can be instant or long.
 
 | Held | Busy | Still allowed |
 |-|-|-|
 | outbound | `write`, inbound transfers, `reuse` | `read`, outbound transfers |
 | inbound | `read`, `write`, outbound transfers, `reuse`, inbound transfers that overlap the range of an unfinished one | other inbound transfers |
 
-The table covers instant transfers too. Mappings can always be changed, and that never ends a hold.
-A Mapper can have `max_transfers` unfinished transfers, which is 256. Use a handle only with the
-Mapper that it came from.
+Mappings can always be changed, and that never ends a hold.
 
 `finish_transfer` refuses a transfer that has bytes left. For a short packet or a device that has
 failed, use `stop_transfer`. The bytes that have moved stay, and the rest of the range is as it was.
@@ -109,23 +129,27 @@ frame's transfers, in either direction and whoever began it. On a free frame it 
 | `stop_transfer` | `no_such_transfer` |
 | `stop_all` | `no_such_frame` |
 
-## The machine
-It has one processor, one address space, pages of 4,096 bytes and lines of 32. Its cache is
-direct-mapped, write-back and physically tagged, and holds 1, 2, 4 or 8 pages. Each of those is a
-*color*, and the low bits of a page's number choose one. Devices bypass the cache. A *flush* removes
-a frame's lines from one color and writes back the dirty ones, and a *purge* only removes them.
+### Limits
+- A Mapper can have `max_transfers` unfinished transfers, which is 256.
+- A handle is only for the Mapper that it came from.
+- `status` takes a color from 0 to 7, and says that one of those is empty if the machine doesn't
+  have it. Any other number is a panic, so check one that may be out of range with
+  `Color.of(number)`.
+- It's a panic to make a `Geometry` that doesn't have 1, 2, 4 or 8 colors.
 
-`kernel/vcache/machine` is the bare machine, hazards and all. `kernel/vcache/frame_state` is the
-policy alone, for a kernel that has its own page tables.
+### Without a Mapper
+`kernel/vcache/machine` is the bare machine, hazards and all. It panics on a bad page, frame, color
+or range. `kernel/vcache/frame_state` is the policy alone, for a kernel that has its own page
+tables. It returns a *plan* of what to do before each use of a frame.
 
 A Mapper keeps its own machine private, so nothing can go round the layer. That matters because
-memory lags behind the cache: after `reuse`, it holds the old owner's bytes until the zeros are
+memory lags behind the cache: after `reuse`, it has the old owner's bytes until the zeros are
 written back.
 
 ## How it works
-Each frame has two bits for each color:
+Each frame has a *status* of two bits at each color.
 
-| Status | The color may hold | Its aliases may | Before it's used | When another color or a device uses the frame |
+| Status | The color may have | Its aliases may | Before it's used | When another color or a device uses the frame |
 |-|-|-|-|-|
 | empty | none of the frame | only fault | | |
 | clean | lines that agree with memory | read | | A write makes it stale. |
@@ -144,10 +168,10 @@ bytes a frame and 16 a virtual page, beside 2 for that page's permission. The co
 With a million aliases of one frame, test/large_machine.stet has timed an access at about 6 ns, a
 fault at 12 ns, and a write and an unaligned read, with their cleaning, at 100 ns.
 
-**A fault's worst time depends on how many of its frame's aliases are open, at every color.** An
-alias is *open* from its own fault until it loses its access. A fault that makes any color stale or
-empty visits all of the frame's open aliases, even if it closes only one of them, or none. Any other
-fault visits none. Either kind cleans at most two colors, of 128 lines each.
+**A fault's worst time depends on how many of its frame's aliases are open, at every color.** A
+fault that makes any color stale or empty visits all of the frame's open aliases, even if it closes
+only one of them, or none. Any other fault visits none. Either kind cleans at most two colors, of
+128 lines each.
 
 | Open aliases | The order in which their pages were opened | A write that closes one alias |
 |-|-|-|
@@ -159,16 +183,13 @@ So to bound your worst fault, multiply the most aliases that one frame can have 
 a visit in random order, which was up to 180 ns here. All of a frame's aliases can be open at once.
 
 An instant transfer, or the beginning of a long one, visits aliases in the same way. Beginning also
-searches the table's 256 places. Beginning, moving and finishing a small transfer took 15 ns alone,
-and 350 ns beside 255 others of its frame. Stopping takes about as long as finishing. `stop_all`
-visits no alias, and its search of the 256 places took 200 ns.
+searches the table's 256 places. Beginning, moving and finishing a small one took 15 ns alone, and
+350 ns beside 255 others of its frame. Stopping takes about as long as finishing. `stop_all` visits
+no alias, and its search of the 256 places took 200 ns.
 
 ## What's proved
 These hold on the invented machine, for every geometry and every sequence of a Mapper's calls. Those
 that take several calls are stated in proved.stet, and in its parts in proofs/.
-
-Aliases are *aligned* if they have the same color. One is *closed* if any use of it would fault. To
-*clean* is to flush or purge. A *long* transfer is one that's made by `begin_transfer`.
 
 **Bytes**
 - A read through any alias, or by a device, sees the latest write.
@@ -177,8 +198,8 @@ Aliases are *aligned* if they have the same color. One is *closed* if any use of
 - After an instant transfer of at least one byte, physical memory has the latest bytes of that whole
   frame.
 
-**Costs.** Here, beginning an inbound transfer counts as a device's write, even if the transfer is
-stopped before it moves a byte.
+**Costs.** Here, beginning an inbound long transfer counts as a device's write, even if the transfer
+is stopped before it moves a byte.
 - Aligned aliases never cause a flush or a purge between them, whatever else reads their frame or
   uses other frames. After a device or another color writes to it, only their first use may clean.
 - Each read, write, transfer and `reuse` makes exactly the flushes and purges that are described
@@ -199,15 +220,14 @@ stopped before it moves a byte.
 **Long transfers**
 - An outbound transfer delivers exactly the bytes that its range had when it began, whatever calls
   come between its pieces. It delivers all of them, unless it's stopped.
-- When an inbound transfer is finished or stopped, the part that it has moved holds exactly what its
-  device wrote. It has changed no other byte, and no call has read the frame meanwhile.
+- When an inbound transfer ends, the part that it has moved has exactly what its device wrote. It
+  has changed no other byte, and no call has read the frame meanwhile.
 - Stopping returns exactly the number of bytes that the transfer moved. It gives up that transfer's
   hold, its range and its place among the 256, and leaves every other transfer as it was.
 - `stop_all` leaves any frame free, and returns exactly how many transfers held it. It gives up
   their places, and leaves other frames' transfers as they were. It changes no byte, mapping,
   status, access or count, and on a free frame it changes nothing.
-- A finished or stopped transfer's handle is never good again on that Mapper, whichever call stopped
-  it.
+- Once a transfer has ended, its handle is never good again on that Mapper, whichever call ended it.
 - A frame is held exactly while it has an unfinished transfer, and `hold` counts those. A held frame
   is never reused, and none of its pages reports access that the hold would refuse.
 - Beginning a transfer changes statuses, access and counts exactly as an instant one of less than a
@@ -225,24 +245,22 @@ stopped before it moves a byte.
 - A read or a write inside a page succeeds exactly when its mapping permits it and it isn't busy.
 - A refused call, or an access of no bytes, leaves the Mapper and the caller's buffer as they were.
 - A refusal names what's wrong with the call: its page or frame first, then the page's mapping, then
-  its range, and then a hold. The two tables under "Transfers that take time" are followed exactly.
-- Every call that changes a Mapper ends, and allocates nothing. None panics, unless a count passes
-  2^56.
+  its range, and then a hold. The two tables under "Long transfers" are followed exactly.
+- No call that changes a Mapper runs forever, or allocates. None panics, unless a count passes 2^56.
 
 ### Where the proofs stop
 - `reuse` hides an old owner's bytes from every call. Unmapping a frame and mapping it again hides
   nothing, since a Mapper can't tell a new owner from the old one coming back. So it's for the
-  kernel to change owners only by `reuse`, or by `unmap_all` and an instant write of the whole
-  frame. A long transfer never changes a frame's owner, so call `reuse` first.
+  kernel to keep the rule under "Changing owners".
 - `reuse` doesn't wipe those bytes from physical memory at once. To do that, follow it with a
   device's read of at least one byte, or use `unmap_all` and a `device_write` of the whole frame.
-  Either way, stale lines that no call can read may still hold them.
+  Either way, stale lines that no call can read may still have them.
 - A Mapper can't tell another Mapper's handle from its own. It may accept one, and move or end the
-  wrong transfer.
+  wrong transfer. An earlier copy of a Mapper counts as another one, if a kernel goes back to it.
 - The proofs are about a Mapper, and the bare machine keeps none of these rules. `frame_state` is
   proved to plan just what a use needs. A kernel that uses it alone has to carry out each plan, keep
   its own holds, and ask for `:write`, not `:overwrite`, if a write may be stopped short.
-- Whether a cleaning is needed is judged by the statuses, which say what a color *may* hold. A color
+- Whether a cleaning is needed is judged by the statuses, which say what a color *may* have. A color
   is still flushed or purged if other frames have already evicted all of its lines.
 - To the proofs, the eager layer is only a rule for counting, which NOTES.md gives.
 
@@ -263,8 +281,16 @@ test/large_machine.stet fails if its calls on the million aliases take 15 second
 each searched them. Its 18 million finished transfers have the same limit, to catch a search of the
 frames or pages, and so do its 17 million stopped ones, and its 3 million calls of `stop_all`.
 
-## What's checked at run time
-The bare machine checks its pages, frames, colors and ranges, and panics on a bad one.
+## Where things are
+| To find | Look in |
+|-|-|
+| The public types, and the calls that ask about mappings and the cache | vcache.stet |
+| The other calls, each with its claims | calls/ |
+| A fault, from start to end | faults.stet, and frame_state.stet for its plan |
+| The bare machine, and the layer's lists and tables | machine.stet and internal/ |
+| The terms that claims are written in, by subject | terms/ |
+| The laws about several calls, and the lemmas | proved.stet and proofs/ |
+| The tests of each rule | vcache.tests and tests/ |
+| The rules that a change has to keep | NOTES.md |
 
-It's also a panic to ask for a color outside 0 to 7, or for a `Geometry` that doesn't have 1, 2, 4
-or 8 colors.
+To check a change, run `stet prove --thorough`, and then `stet test --thorough --scripts`.
