@@ -77,7 +77,7 @@ pub fn Mapper.unmap(edit self, page: Page) fails Refusal {
 // Removes every alias of a frame, whose bytes stay as they are for whoever maps it next.
 //
 // A frame changes owners only by `reuse`, or by this and then an instant write of the whole frame.
-// A transfer that takes time never changes its owner, so reuse the frame first.
+// A long transfer never changes its owner, so reuse the frame first.
 pub fn Mapper.unmap_all(edit self, frame: Frame) fails Refusal {
   claim succeeds == @has_frame(frame)
   claim succeeds or fails :no_such_frame
@@ -108,7 +108,7 @@ pub fn Mapper.unmap_all(edit self, frame: Frame) fails Refusal {
 // zeros. The page may be one of the frame's old aliases, but not an alias of another frame.
 //
 // A frame changes owners only by this, or by `unmap_all` and then an instant write of the whole
-// frame. A transfer that takes time never changes its owner, so call this first.
+// frame. A long transfer never changes its owner, so call this first.
 pub fn Mapper.reuse(edit self, page: Page, frame: Frame) fails Refusal {
   spec can_map =
     old (@has_page(page) and @has_frame(frame) and @mapping_unless(page, frame) is none)

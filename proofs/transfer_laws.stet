@@ -1,4 +1,4 @@
-// The rules for transfers that take time. Each has any calls come between a transfer's pieces.
+// The rules for long transfers. Each has any calls come between a transfer's pieces.
 part of proved
 
 // An outbound transfer delivers exactly the bytes that its range had when it began. It begins one,
